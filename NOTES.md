@@ -1,0 +1,19 @@
+# Notes
+
+## Open questions
+SPEC.md is a short brief, so these were decided without the owner. Each one can change what is paid.
+
+- **Does an old survey stop a new reading from reaching back?** Here it doesn't, since the old levels are what was found to be wrong. Only a machine change or an earlier new reading stops it. With neither, it covers every shift given, however old.
+- **What level applies when nobody measured the machinery of the day?** Here the area's last reading stays in force, old or new, and the result names the area and the dates. If there's no earlier reading either, the case is refused.
+- **Does a quieter new reading reach back too?** Here it does. It can offset a louder area in the same shift, but it never takes anything back.
+- **How are rest days earned?** Here each band credits minutes of rest for a shift, and the agreement says how many minutes make a day.
+- **Is a shift that was underpaid even on the old levels made up?** Here it is, but that part is reported separately, and no area is blamed for it.
+- **Did the agreement's rates change over the years?** Here one formula and one set of bands cover a whole case. Run a case for each period if they did.
+
+## Rules that must always hold
+1. A new reading never reaches back past a recorded change to that area's machinery.
+2. More time in a louder area never lowers a shift's dose.
+3. Each shift earns one band, and a higher dose never earns less.
+4. Allowances already paid and rest already credited are never taken back, nor set against another shift.
+5. Every shift is made up to what its band earns, and nobody is paid twice for a shift.
+6. Only an area that was found louder is held responsible, and every cent of back pay is accounted for.
