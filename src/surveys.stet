@@ -1,0 +1,117 @@
+// Decides which reading gives an area's noise level on a given day.
+import time { Date }
+
+// A time-averaged level in dB(A). The top is far above any workplace, and keeps doses in range.
+pub type Level = Decimal(1) where 0 <= it <= 160
+
+pub data Reading { date: Date, level: Level }
+
+// In any order. Two levels for one day would leave the pay to depend on which was listed first.
+pub type Readings = List<Reading>
+  where every i in 0..it.size {
+    every j in 0..i { it[i].date != it[j].date }
+  }, "has two readings on the same date"
+
+pub data Area {
+  name: Text,
+  recorded: Readings,  // The levels that were on file before the new survey.
+  new: Readings,
+  machine_changes: List<Date>,  // The first day of each new set-up, in any order.
+}
+
+// How far back a new reading applies, by what stops it.
+pub type Reach =
+  | machine_change(Date)   // It applies from this day on.
+  | earlier_reading(Date)  // It applies after this day, when another new reading was taken.
+  | unlimited
+
+pub spec fn Reach.includes(self, day: Date) -> Bool {
+  match self {
+    :machine_change(change) => change <= day
+    :earlier_reading(earlier) => earlier < day
+    :unlimited => true
+  }
+}
+
+// True if the machinery stayed as it was from the first day to the last.
+pub spec fn Area.is_unchanged(self, first: Date, last: Date) -> Bool {
+  every change in @machine_changes { change <= first or last < change }
+}
+
+// True if `reading` is the next new reading from `day` on, and it measured that day's machinery.
+pub spec fn Area.reaches_back(self, reading: Reading, day: Date) -> Bool {
+  @new.has(reading)
+    and day <= reading.date
+    and @is_unchanged(day, reading.date)
+    and every other in @new { other.date < day or reading.date <= other.date }
+}
+
+pub fn Area.reach(self, reading: Reading) -> Reach {
+  claim every day: Date {
+    if @new.has(reading) and day <= reading.date {
+      result.includes(day) == @reaches_back(reading, day)
+    }
+  }
+
+  last_change = @machine_changes.filter(change => change <= reading.date).max_by(change => change)
+  previous = latest(@new.filter(other => other.date < reading.date), reading.date)
+  if previous is some(earlier) {
+    if last_change is some(change) and earlier.date < change { return :machine_change(change) }
+    return :earlier_reading(earlier.date)
+  }
+
+  if last_change is some(change) { :machine_change(change) } else { :unlimited }
+}
+
+// The reading that was on file for a day, before the new survey.
+pub fn Area.recorded_on(self, day: Date) -> Reading? { latest(@recorded, day) }
+
+// The reading that applies to a day, after the new survey.
+pub fn Area.reading_on(self, day: Date) -> Reading? {
+  // Rule 1: no reading is used for a day before a machine change that preceded the reading.
+  claim if result is some(reading) {
+    every change in @machine_changes { not (day < change and change <= reading.date) }
+  }
+
+  // A new reading is used wherever it can reach.
+  claim every reading in @new {
+    if @reaches_back(reading, day) { result == reading }
+  }
+
+  // Any other day has the last reading taken by then, if there is one.
+  claim if result is some(reading) {
+    @reaches_back(reading, day)
+      or (reading.date <= day
+        and (@new.has(reading) or @recorded.has(reading))
+        and (every other in @new { other.date <= reading.date or day < other.date })
+        and (every other in @recorded { other.date <= reading.date or day < other.date }))
+  }
+
+  claim if result is none {
+    (every other in @new { day < other.date }) and (every other in @recorded { day < other.date })
+  }
+
+  next = @new.filter(reading => day <= reading.date).min_by(reading => reading.date)
+  if next is some(reading) and not @changed_between(day, reading.date) { return reading }
+
+  new = latest(@new, day) else return @recorded_on(day)
+  if @recorded_on(day) is some(recorded) and new.date < recorded.date { recorded } else { new }
+}
+
+// True if the machinery on the `last` day wasn't that of the `first`.
+pub fn Area.changed_between(self, first: Date, last: Date) -> Bool {
+  claim result == not @is_unchanged(first, last)
+
+  @machine_changes.any(change => first < change and change <= last)
+}
+
+fn latest(readings: [Reading], day: Date) -> Reading? {
+  claim (result is none) == every reading in readings { day < reading.date }
+  claim if result is some(found) {
+    readings.has(found)
+      and found.date <= day
+      and every other in readings { other.date <= found.date or day < other.date }
+  }
+
+  readings.filter(reading => reading.date <= day).max_by(reading => reading.date)
+}
