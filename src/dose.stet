@@ -1,0 +1,143 @@
+// Combines time spent at several noise levels into one dose:
+//
+//   100% × Σ minutes × 2^((level − criterion level) ÷ exchange rate) ÷ criterion minutes
+//
+// Bands begin at exact doses, so the sum is in integers. Four hours at one exchange rate above an
+// eight-hour criterion must come to 100.00%, and not a rounding error less.
+import ./surveys { Level }
+
+pub type Dose = Decimal(2) where it >= 0  // In percent.
+pub type Minutes = Int where 0 <= it <= 24 * 60
+
+// These ranges hold every formula in common use, and keep the largest dose within a Dose.
+pub type CriterionLevel = Level where 60 <= it <= 120
+pub type CriterionMinutes = Minutes where it >= 1
+pub type ExchangeRate = Level where 3 <= it <= 10
+
+pub data Formula {
+  criterion_level: CriterionLevel,  // This level for criterion_minutes is a dose of 100%.
+  criterion_minutes: CriterionMinutes,
+  exchange_rate: ExchangeRate,  // The rise in dB that doubles a dose.
+  threshold: Level = 0,         // Time below this level adds nothing.
+}
+
+pub data Exposure { level: Level, minutes: Minutes }
+
+const level_count = 1601           // Each tenth of a dB that a Level can be.
+const weight_at_silence = 1 << 40  // This gives every weight 12 significant digits.
+
+// What a minute at each level counts for, by tenths of a dB.
+type Weights = List<i128> where it.size == level_count and it[0] > 0 and it.is_sorted()
+
+// A formula, made ready to measure many shifts.
+pub type Meter { pub readonly formula: Formula, weights: Weights }
+
+pub fn Meter.new(formula: Formula) -> Meter {
+  claim result.formula == formula
+
+  // Only the first doubling is rounded. The rest repeat it, so whole doublings are exact.
+  step = formula.exchange_rate.units
+  var weights = List<i128>()
+  for tenths in 0..level_count {
+    weights.push(
+      if tenths < step { first_doubling(tenths, step) } else { 2 * weights[tenths - step] }
+    )
+  }
+
+  Meter { formula, weights }
+}
+
+fn first_doubling(tenths: Int, step: Int) -> Int {
+  weight = F64(weight_at_silence) * F64(2).pow(F64(tenths) / F64(step))
+  weight.round().to_int() else panic("a weight in the first doubling is below 2^41")
+}
+
+fn Meter.weight(self, level: Level) -> i128 {
+  if level < @formula.threshold { 0 } else { @weights[level.units] }
+}
+
+spec fn Meter.exact_energy_of(self, exposure: Exposure) -> Int {
+  @weight(exposure.level) * exposure.minutes
+}
+
+spec fn Meter.exact_energy(self, exposures: [Exposure]) -> Int {
+  exposures.sum(exposure => @exact_energy_of(exposure))
+}
+
+// The energy of a 100% dose.
+fn Meter.criterion_energy(self) -> i128 {
+  @weights[@formula.criterion_level.units] * @formula.criterion_minutes
+}
+
+// The dose is rounded down, so it reaches a band only if the unrounded dose does.
+pub fn Meter.dose(self, exposures: [Exposure]) -> Dose {
+  claim result.units == @exact_energy(exposures) * 10_000 / @criterion_energy()
+
+  energy = exposures.sum(exposure => @weight(exposure.level) * exposure.minutes)
+  Dose.units(Int(energy * 10_000 / @criterion_energy()))
+}
+
+// Rule 2: moving minutes from one area to a louder one never lowers the dose.
+pub proof fn moving_to_a_louder_area(
+  meter: Meter,
+  before: [Exposure],
+  after: [Exposure],
+  quiet: Size,
+  loud: Size,
+  moved: Minutes,
+) {
+  require quiet < before.size, loud < before.size, quiet != loud, after.size == before.size
+  require before[quiet].level <= before[loud].level
+  require every i in 0..before.size {
+    after[i].level == before[i].level
+      and after[i].minutes
+        == before[i].minutes + (if i == loud { moved } else if i == quiet { -moved } else { 0 })
+  }
+
+  claim meter.dose(before) <= meter.dose(after)
+
+  // Make the move in two halves: the minutes leave one area, and then arrive in the other.
+  between = before.with_item_at(quiet, after[quiet])
+  prove after == between.with_item_at(loud, after[loud])
+  sum_with(before, quiet, after[quiet], exposure => meter.exact_energy_of(exposure))
+  sum_with(between, loud, after[loud], exposure => meter.exact_energy_of(exposure))
+  louder_weighs_more(meter, before[quiet].level, before[loud].level)
+  prove meter.exact_energy(before) <= meter.exact_energy(after)
+}
+
+// Nor does staying longer in any areas, finding them louder, or going on to others.
+pub proof fn longer_or_louder(meter: Meter, before: [Exposure], after: [Exposure]) {
+  require before.size <= after.size
+  require every i in 0..before.size {
+    before[i].level <= after[i].level and before[i].minutes <= after[i].minutes
+  }
+
+  claim meter.dose(before) <= meter.dose(after)
+
+  energy_rises(meter, before, after)
+}
+
+proof fn energy_rises(meter: Meter, before: [Exposure], after: [Exposure]) {
+  require before.size <= after.size
+  require every i in 0..before.size {
+    before[i].level <= after[i].level and before[i].minutes <= after[i].minutes
+  }
+
+  claim 0 <= meter.exact_energy(before) <= meter.exact_energy(after)
+
+  if after.size == 0 { return }
+  last = after.size - 1
+  louder_weighs_more(meter, 0, after[last].level)
+  if before.size == after.size {
+    louder_weighs_more(meter, before[last].level, after[last].level)
+    energy_rises(meter, before[..last], after[..last])
+  } else {
+    energy_rises(meter, before, after[..last])
+  }
+}
+
+proof fn louder_weighs_more(meter: Meter, quiet: Level, loud: Level) {
+  require quiet <= loud
+
+  claim 0 <= meter.weight(quiet) <= meter.weight(loud)
+}
