@@ -1,4 +1,4 @@
-const three_db = Formula { criterion_level: 85, criterion_minutes: 480, exchange_rate: 3 }
+import ./samples { three_db }
 
 const osha = Formula {
   criterion_level: 90,

@@ -13,7 +13,6 @@ pub type Readings = List<Reading>
   }, "has two readings on the same date"
 
 pub data Area {
-  name: Text,
   recorded: Readings,  // The levels that were on file before the new survey.
   new: Readings,
   machine_changes: List<Date>,  // The first day of each new set-up, in any order.

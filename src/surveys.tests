@@ -1,8 +1,4 @@
-import ./samples { march, reading }
-
-fn area(recorded: Readings, new: Readings, changes: List<Int>) -> Area {
-  Area { name: "press", recorded, new, machine_changes: changes.map(day => march(day)) }
-}
+import ./samples { area, march, reading }
 
 test "a new reading reaches back to the day of the last machine change, and no further" {
   press = area([reading(1, 84)], [reading(20, 91)], [10, 25, 5])

@@ -1,0 +1,86 @@
+// Rebuilds one shift's exposure, and works out what it's still owed.
+import time { Date }
+import ./bands { Allowance, Band, Bands, Owed, band_for }
+import ./dose { Dose, Exposure, Meter, Minutes }
+import ./surveys { Area, Reading }
+
+pub type MinutesByArea = Map<Text, Minutes>
+  where it.values().sum() <= 24 * 60, "adds up to more than 24 hours"
+
+pub data Shift {
+  date: Date,       // The day on which it began.
+  name: Text = "",  // Tells apart two shifts that one worker began on the same day.
+  minutes: MinutesByArea,
+  // These have no defaults, since leaving one out would give the worker the same thing twice.
+  paid: Allowance,
+  rest_credited: Minutes,
+}
+
+// All that a shift is judged by.
+pub data Site { meter: Meter, bands: Bands, areas: Map<Text, Area> }
+
+// The time that a shift spent in one area, and the readings for that day.
+pub data Stay { area: Text, minutes: Minutes, reading: Reading, recorded: Reading? }
+
+pub data ShiftCorrection {
+  date: Date,
+  name: Text,
+  stays: List<Stay>,
+  dose: Dose,
+  band: Band,
+  owed: Owed,
+}
+
+// Guessing a level would underpay without anyone noticing, so a shift that lacks one is refused.
+pub type MissingLevel = unknown_area(Text) | no_reading(Text)
+
+pub fn Site.correct_shift(self, shift: Shift) -> ShiftCorrection {
+  claim succeeds == every area, _ in shift.minutes { @reading_for(area, shift.date) is not none }
+
+  // The dose is from all of the shift's time, at the levels that apply to its day.
+  claim if succeeds { @are_stays_of(shift, result.stays) }
+  claim if succeeds { result.dose == @meter.dose(exposures(result.stays)) }
+  claim if succeeds { result.band == band_for(@bands, result.dose) }
+  claim if succeeds { result.settles(shift) }
+
+  stays = shift.minutes.entry_list().map(entry => @stay(entry.key, entry.value, shift.date))
+  dose = @meter.dose(exposures(stays))
+  band = band_for(@bands, dose)
+  owed = band.owed_after(shift.paid, shift.rest_credited)
+  ShiftCorrection { date: shift.date, name: shift.name, stays, dose, band, owed }
+}
+
+// Rules 4 and 5: the worker ends up with what they had or what the band earns, whichever is more.
+pub spec fn ShiftCorrection.settles(self, shift: Shift) -> Bool {
+  @date == shift.date
+    and @name == shift.name
+    and shift.paid + @owed.pay == max(shift.paid, @band.allowance)
+    and shift.rest_credited + @owed.rest_minutes == max(shift.rest_credited, @band.rest_minutes)
+}
+
+pub spec fn Site.are_stays_of(self, shift: Shift, stays: [Stay]) -> Bool {
+  stays.size == shift.minutes.size and every i, entry in shift.minutes.entry_list() {
+    stays[i].area == entry.key
+      and stays[i].minutes == entry.value
+      and @reading_for(entry.key, shift.date) == stays[i].reading
+  }
+}
+
+pub spec fn Site.reading_for(self, name: Str, day: Date) -> Reading? {
+  (try @areas.get(name)).reading_on(day)
+}
+
+fn Site.stay(self, name: Str, minutes: Minutes, day: Date) -> Stay {
+  area = @areas.get(name) else fail MissingLevel.unknown_area(name)
+  reading = area.reading_on(day) else fail MissingLevel.no_reading(name)
+  Stay { area: name, minutes, reading, recorded: area.recorded_on(day) }
+}
+
+fn exposures(stays: [Stay]) -> List<Exposure> {
+  claim result.size == stays.size
+  claim every i, stay in stays {
+    result[i].level == stay.reading.level and result[i].minutes == stay.minutes
+  }
+
+  stays.map(stay => Exposure { level: stay.reading.level, minutes: stay.minutes })
+}
