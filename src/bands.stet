@@ -45,6 +45,10 @@ pub proof fn a_higher_dose_never_earns_less(bands: Bands, low: Dose, high: Dose)
 // Pay and rest that are owed, for one shift or for many.
 pub data Owed { pay: Money = 0, rest_minutes: Int = 0 }
 
+pub fn Owed.minus(self, other: Owed) -> Owed {
+  Owed { pay: @pay - other.pay, rest_minutes: @rest_minutes - other.rest_minutes }
+}
+
 // What's left to give for a shift in this band. Pay and rest are never traded for each other.
 pub fn Band.owed_after(self, paid: Allowance, rest_credited: Minutes) -> Owed {
   Owed { pay: max(@allowance - paid, 0), rest_minutes: max(@rest_minutes - rest_credited, 0) }

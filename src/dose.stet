@@ -77,6 +77,20 @@ pub fn Meter.dose(self, exposures: [Exposure]) -> Dose {
   Dose.units(Int(energy * 10_000 / @criterion_energy()))
 }
 
+// What an exposure adds to a dose, beyond the same minutes at a former level. It's rounded up,
+// because the smallest rise can still be the one that takes a shift into the next band.
+pub fn Meter.added_dose(self, exposure: Exposure, former: Level?) -> Dose {
+  claim if result > 0 { exposure.minutes > 0 }
+  claim if result > 0 and former is some(level) { level < exposure.level }
+
+  if former is some(level) and exposure.level <= level { return 0 }
+  former_weight = if former is some(level) { @weight(level) } else { 0 }
+  energy = (@weight(exposure.level) - former_weight) * exposure.minutes
+  added =
+    (energy * 10_000).div_round(@criterion_energy(), :ceiling) else panic("weights are positive")
+  Dose.units(Int(added))
+}
+
 // Rule 2: moving minutes from one area to a louder one never lowers the dose.
 pub proof fn moving_to_a_louder_area(
   meter: Meter,

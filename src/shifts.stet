@@ -1,7 +1,8 @@
 // Rebuilds one shift's exposure, and works out what it's still owed.
 import time { Date }
-import ./bands { Allowance, Band, Bands, Owed, band_for }
+import ./bands { Allowance, Band, Bands, Owed, a_higher_dose_never_earns_less, band_for }
 import ./dose { Dose, Exposure, Meter, Minutes }
+import ./shares { Cause, Share, share_out }
 import ./surveys { Area, Reading }
 
 pub type MinutesByArea = Map<Text, Minutes>
@@ -29,6 +30,9 @@ pub data ShiftCorrection {
   dose: Dose,
   band: Band,
   owed: Owed,
+  recorded_dose: Dose,  // From the areas that had a level on file.
+  owed_already: Owed,   // The part of `owed` that was due on the recorded levels too.
+  shares: List<Share>,  // The rest of it, by the areas responsible.
 }
 
 // Guessing a level would underpay without anyone noticing, so a shift that lacks one is refused.
@@ -42,12 +46,32 @@ pub fn Site.correct_shift(self, shift: Shift) -> ShiftCorrection {
   claim if succeeds { result.dose == @meter.dose(exposures(result.stays)) }
   claim if succeeds { result.band == band_for(@bands, result.dose) }
   claim if succeeds { result.settles(shift) }
+  claim if succeeds { result.is_accounted_for() }
 
   stays = shift.minutes.entry_list().map(entry => @stay(entry.key, entry.value, shift.date))
   dose = @meter.dose(exposures(stays))
   band = band_for(@bands, dose)
   owed = band.owed_after(shift.paid, shift.rest_credited)
-  ShiftCorrection { date: shift.date, name: shift.name, stays, dose, band, owed }
+
+  recorded_dose = @meter.dose(stays.filter_map(stay => stay.recorded_exposure()))
+
+  // A band that was due on the recorded levels is only owed as far as the new levels bear it out.
+  agreed_band = band_for(@bands, min(dose, recorded_dose))
+  proof a_higher_dose_never_earns_less(@bands, min(dose, recorded_dose), dose)
+  owed_already = agreed_band.owed_after(shift.paid, shift.rest_credited)
+  shares = share_out(owed.minus(owed_already), @causes(stays))
+
+  ShiftCorrection {
+    date: shift.date,
+    name: shift.name,
+    stays,
+    dose,
+    band,
+    owed,
+    recorded_dose,
+    owed_already,
+    shares,
+  }
 }
 
 // Rules 4 and 5: the worker ends up with what they had or what the band earns, whichever is more.
@@ -56,6 +80,20 @@ pub spec fn ShiftCorrection.settles(self, shift: Shift) -> Bool {
     and @name == shift.name
     and shift.paid + @owed.pay == max(shift.paid, @band.allowance)
     and shift.rest_credited + @owed.rest_minutes == max(shift.rest_credited, @band.rest_minutes)
+}
+
+// Rule 6: the parts add up to what's owed, and each share is for an area that was found louder.
+pub spec fn ShiftCorrection.is_accounted_for(self) -> Bool {
+  @owed_already.pay.units + @shares.sum(share => share.owed.pay.units) == @owed.pay.units
+    and @owed_already.rest_minutes + @shares.sum(share => share.owed.rest_minutes)
+      == @owed.rest_minutes
+    and every share in @shares {
+      @stays.any(stay => stay.area == share.area and stay.was_louder())
+    }
+}
+
+pub spec fn Stay.was_louder(self) -> Bool {
+  @minutes > 0 and if @recorded is some(recorded) { recorded.level < @reading.level } else { true }
 }
 
 pub spec fn Site.are_stays_of(self, shift: Shift, stays: [Stay]) -> Bool {
@@ -70,6 +108,10 @@ pub spec fn Site.reading_for(self, name: Str, day: Date) -> Reading? {
   (try @areas.get(name)).reading_on(day)
 }
 
+pub spec fn Site.recorded_for(self, name: Str, day: Date) -> Reading? {
+  (try @areas.get(name)).recorded_on(day)
+}
+
 fn Site.stay(self, name: Str, minutes: Minutes, day: Date) -> Stay {
   area = @areas.get(name) else fail MissingLevel.unknown_area(name)
   reading = area.reading_on(day) else fail MissingLevel.no_reading(name)
@@ -82,5 +124,25 @@ fn exposures(stays: [Stay]) -> List<Exposure> {
     result[i].level == stay.reading.level and result[i].minutes == stay.minutes
   }
 
-  stays.map(stay => Exposure { level: stay.reading.level, minutes: stay.minutes })
+  stays.map(stay => stay.exposure())
+}
+
+fn Stay.exposure(self) -> Exposure { Exposure { level: @reading.level, minutes: @minutes } }
+
+fn Stay.recorded_exposure(self) -> Exposure? {
+  Exposure { level: (try @recorded).level, minutes: @minutes }
+}
+
+fn Site.causes(self, stays: [Stay]) -> List<Cause> {
+  claim every cause in result {
+    stays.any(stay => stay.area == cause.area and stay.was_louder())
+  }
+
+  var causes = List<Cause>()
+  for stay in stays {
+    added_dose = @meter.added_dose(stay.exposure(), stay.recorded?.level)
+    if added_dose > 0 { causes.push(Cause { area: stay.area, added_dose }) }
+  }
+
+  causes
 }

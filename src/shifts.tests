@@ -1,4 +1,5 @@
-import ./samples { factory, reading, shift, three_bands, three_db }
+import ./bands { Money }
+import ./samples { area, factory, reading, shift, three_bands, three_db }
 
 fn correct(worked: Shift) -> ShiftCorrection {
   Site { meter: Meter.new(three_db), bands: three_bands, areas: factory() }.correct_shift(worked)
@@ -32,4 +33,43 @@ test "a shift with no time in any area earns the lowest band" {
 test "a shift with no level for one of its areas is refused" {
   expect correct(shift(10, [("press", 240), ("Press", 240)])) fails :unknown_area("Press")
   expect correct(shift(9, [("paint", 480)])) fails :no_reading("paint")
+}
+
+fn share(area: Str, pay: Money, rest_minutes: Int) -> Share {
+  Share { area, owed: Owed { pay, rest_minutes } }
+}
+
+test "back pay is shared by the dose that each louder area added" {
+  // The press added 25% and the welding 16.67%. Packing was quieter, and the store is as it was.
+  corrected = correct(shift(10, [("press", 80), ("weld", 80), ("pack", 40), ("store", 200)]))
+  expect (corrected.recorded_dose, corrected.dose) == (83.33, 112.50)
+  expect corrected.shares == [share("press", 3, 12), share("weld", 2, 8)]
+  expect corrected.owed_already == Owed {}
+}
+
+test "no area is blamed for what was due on the recorded levels" {
+  corrected = correct(shift(10, [("weld", 480)], paid: 1))
+  expect corrected.owed_already == Owed { pay: 4, rest_minutes: 20 }
+  expect corrected.shares == [share("weld", 7, 40)]
+}
+
+test "a shift that turns out quieter is only made up to its new band" {
+  corrected = correct(shift(10, [("pack", 480), ("store", 240)]))
+  expect (corrected.recorded_dose, corrected.dose) == (250, 100)
+  expect corrected.owed_already == Owed { pay: 5, rest_minutes: 20 }
+  expect corrected.shares.is_empty()
+}
+
+test "an area with no recorded level added all of its dose" {
+  expect correct(shift(10, [("paint", 480)])).shares == [share("paint", 5, 20)]
+}
+
+test "a rise of under 0.01% that tips a shift into a band is responsible for it" {
+  areas: Map<Text, Area> = Map.of_pairs([
+    ("store", area([reading(1, 85)], [], [])),
+    ("gate", area([reading(1, 84.9)], [reading(20, 85)], [])),
+  ])
+  site = Site { meter: Meter.new(three_db), bands: three_bands, areas }
+  expect site.correct_shift(shift(10, [("store", 479), ("gate", 1)])).shares
+    == [share("gate", 5, 20)]
 }

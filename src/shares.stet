@@ -1,0 +1,39 @@
+// Shares out what's owed among the areas that are responsible for it.
+import ./bands { Owed }
+import ./dose { Dose }
+
+// An area that was found louder, and how much that added to a shift's dose.
+pub data Cause { area: Text, added_dose: Dose }
+
+pub data Share { area: Text, owed: Owed }
+
+type WholeMinutes = Decimal(0)
+
+// Each cause's share is in proportion to the dose that it added, to the cent and the minute.
+pub fn share_out(owed: Owed, causes: [Cause]) -> List<Share> {
+  require owed.pay >= 0, owed.rest_minutes >= 0
+
+  claim result.sum(share => share.owed.pay.units) == owed.pay.units
+  claim result.sum(share => share.owed.rest_minutes) == owed.rest_minutes
+  claim every share in result {
+    share.owed.pay >= 0
+      and share.owed.rest_minutes >= 0
+      and causes.any(cause => cause.area == share.area)
+  }
+
+  if owed == Owed {} { return [] }
+  weights = causes.map(cause => cause.added_dose.units)
+  pay = owed.pay.split_by_weights(weights) else panic("only added dose raises a shift's band")
+  rest = WholeMinutes.units(owed.rest_minutes).split_by_weights(weights)
+    else panic("these weights have just split the pay")
+
+  var shares = List<Share>()
+  for i, cause in causes {
+    invariant shares.sum(share => share.owed.pay.units) == pay[..i].sum(part => part.units)
+    invariant shares.sum(share => share.owed.rest_minutes) == rest[..i].sum(part => part.units)
+
+    shares.push(Share { area: cause.area, owed: Owed { pay: pay[i], rest_minutes: rest[i].units } })
+  }
+
+  shares
+}
