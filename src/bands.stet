@@ -45,6 +45,10 @@ pub proof fn a_higher_dose_never_earns_less(bands: Bands, low: Dose, high: Dose)
 // Pay and rest that are owed, for one shift or for many.
 pub data Owed { pay: Money = 0, rest_minutes: Int = 0 }
 
+pub fn total(parts: [Owed]) -> Owed {
+  Owed { pay: parts.sum(part => part.pay), rest_minutes: parts.sum(part => part.rest_minutes) }
+}
+
 pub fn Owed.minus(self, other: Owed) -> Owed {
   Owed { pay: @pay - other.pay, rest_minutes: @rest_minutes - other.rest_minutes }
 }

@@ -1,7 +1,8 @@
 // Helpers that the tests share.
 import time { Date }
-import ./bands { Allowance, Band, Bands }
+import ./bands { Allowance, Band, Bands, Money, Owed }
 import ./dose { Formula, Minutes }
+import ./shares { Share }
 import ./shifts { Shift }
 import ./surveys { Area, Level, Reading, Readings }
 
@@ -40,4 +41,8 @@ pub fn shift(
   rest_credited: Minutes = 0,
 ) -> Shift {
   Shift { date: march(day), minutes: Map.of_pairs(minutes), paid, rest_credited }
+}
+
+pub fn share(name: Str, pay: Money, rest_minutes: Int) -> Share {
+  Share { area: name, owed: Owed { pay, rest_minutes } }
 }

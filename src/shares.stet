@@ -37,3 +37,17 @@ pub fn share_out(owed: Owed, causes: [Cause]) -> List<Share> {
 
   shares
 }
+
+// One share for each area, with the largest first.
+pub fn total_by_area(shares: [Share]) -> List<Share> {
+  var totals = Map<Text, Owed>()
+  for share in shares {
+    edit owed = totals.get_or_insert(share.area, Owed {})
+    owed.pay += share.owed.pay
+    owed.rest_minutes += share.owed.rest_minutes
+  }
+
+  var merged = totals.map((area, owed) => Share { area, owed })
+  merged.sort_by(share => (-share.owed.pay, -share.owed.rest_minutes, share.area[..]))
+  merged
+}

@@ -1,5 +1,4 @@
-import ./bands { Money }
-import ./samples { area, factory, reading, shift, three_bands, three_db }
+import ./samples { area, factory, reading, share, shift, three_bands, three_db }
 
 fn correct(worked: Shift) -> ShiftCorrection {
   Site { meter: Meter.new(three_db), bands: three_bands, areas: factory() }.correct_shift(worked)
@@ -33,10 +32,6 @@ test "a shift with no time in any area earns the lowest band" {
 test "a shift with no level for one of its areas is refused" {
   expect correct(shift(10, [("press", 240), ("Press", 240)])) fails :unknown_area("Press")
   expect correct(shift(9, [("paint", 480)])) fails :no_reading("paint")
-}
-
-fn share(area: Str, pay: Money, rest_minutes: Int) -> Share {
-  Share { area, owed: Owed { pay, rest_minutes } }
 }
 
 test "back pay is shared by the dose that each louder area added" {

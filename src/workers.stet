@@ -1,0 +1,116 @@
+// Adds up one worker's shifts into back pay and rest days.
+import time { Date }
+import ./bands { Owed, total }
+import ./dose { Minutes }
+import ./shares { Share, total_by_area }
+import ./shifts { MissingLevel, Shift, ShiftCorrection, Site }
+
+pub type RestDayMinutes = Minutes where it >= 1
+
+pub data Worker {
+  shifts: List<Shift>,
+  rest_banked: Size = 0,  // Minutes of rest that were credited earlier, and not yet taken.
+}
+
+pub data WorkerCorrection {
+  name: Text,
+  owed: Owed,
+  new_rest_days: Int,
+  minutes_toward_next_rest_day: Int,
+  owed_already: Owed,   // The part of `owed` that was due on the recorded levels too.
+  shares: List<Share>,  // The rest of it, by the areas responsible.
+  shifts: List<ShiftCorrection>,
+}
+
+// A shift that can't be corrected, and why.
+pub data Refusal { worker: Text, date: Date, reason: Reason }
+pub type Reason = repeated_shift | missing_level(MissingLevel)
+
+Refusal is Shown {
+  fn text(self) -> Text {
+    problem = match @reason {
+      :repeated_shift => "it's listed twice. Two shifts on one day need different names"
+      :missing_level(:unknown_area(area)) => "there's no area called \"{area}\""
+      :missing_level(:no_reading(area)) => "no reading of \"{area}\" applies that far back"
+    }
+
+    "{@worker}'s shift on {@date}: {problem}"
+  }
+}
+
+pub fn correct_worker(
+  site: Site,
+  rest_day: RestDayMinutes,
+  name: Str,
+  worker: Worker,
+) -> WorkerCorrection {
+  claim if succeeds { result.name == name and result.settles(worker) }
+  claim if succeeds {
+    every i, shift in worker.shifts { result.shifts[i] == site.correct_shift(shift) }
+  }
+
+  // Only days that the new minutes complete are new, and no minute is lost between days.
+  claim if succeeds {
+    (worker.rest_banked / rest_day + result.new_rest_days) * rest_day
+          + result.minutes_toward_next_rest_day
+        == worker.rest_banked + result.owed.rest_minutes
+      and 0 <= result.minutes_toward_next_rest_day < rest_day
+      and result.new_rest_days >= 0
+  }
+
+  if repeated_date(worker.shifts) is some(date) {
+    fail Refusal { worker: name, date, reason: :repeated_shift }
+  }
+
+  shifts = worker.shifts.map(shift => {
+    site.correct_shift(shift) catch missing {
+      fail Refusal { worker: name, date: shift.date, reason: :missing_level(missing) }
+    }
+  })
+
+  owed = total(shifts.map(shift => shift.owed))
+  rest = worker.rest_banked + owed.rest_minutes
+  WorkerCorrection {
+    name,
+    owed,
+    new_rest_days: rest / rest_day - worker.rest_banked / rest_day,
+    minutes_toward_next_rest_day: rest % rest_day,
+    owed_already: total(shifts.map(shift => shift.owed_already)),
+    shares: total_by_area(shifts.flat_map(shift => shift.shares)),
+    shifts,
+  }
+}
+
+// Rules 4 and 5: each shift is settled once and by itself, and the worker is owed the sum.
+pub spec fn WorkerCorrection.settles(self, worker: Worker) -> Bool {
+  @shifts.size == worker.shifts.size
+    and (every i, shift in worker.shifts { @shifts[i].settles(shift) })
+    and are_distinct(worker.shifts)
+    and @owed.pay.units == @shifts.sum(shift => shift.owed.pay.units)
+    and @owed.rest_minutes == @shifts.sum(shift => shift.owed.rest_minutes)
+    and @owed.pay >= 0
+    and @owed.rest_minutes >= 0
+}
+
+spec fn are_distinct(shifts: [Shift]) -> Bool {
+  every i in 0..shifts.size {
+    every j in 0..i {
+      shifts[i].date != shifts[j].date or shifts[i].name != shifts[j].name
+    }
+  }
+}
+
+fn repeated_date(shifts: [Shift]) -> Date? {
+  claim if result is none { are_distinct(shifts) }
+
+  var seen = Set<(Date, Text)>()
+  for at, shift in shifts {
+    invariant every earlier in shifts[..at] { seen.has((earlier.date, earlier.name)) }
+    invariant are_distinct(shifts[..at])
+
+    if seen.has((shift.date, shift.name)) { return shift.date }
+    seen.add((shift.date, shift.name))
+  }
+
+  none
+}
