@@ -1,0 +1,76 @@
+// Corrects workers' noise allowances after a new survey. This is the library's entry point: build a
+// Case, and pass it to `correct`. It reads and writes nothing.
+import ./bands { Bands, Owed, total }
+import ./dose { Formula, Meter }
+import ./shares { Share, total_by_area }
+import ./shifts { Site }
+import ./surveys { Area, Reach, Reading }
+import ./workers { RestDayMinutes, Worker, WorkerCorrection, correct_worker }
+
+pub data Agreement { formula: Formula, bands: Bands, rest_day_minutes: RestDayMinutes }
+
+// Areas and workers are by name.
+pub data Case { agreement: Agreement, areas: Map<Text, Area>, workers: Map<Text, Worker> }
+
+pub data NewReading { area: Text, reading: Reading, reach: Reach }
+
+pub data Correction {
+  owed: Owed,
+  new_rest_days: Int,
+  owed_already: Owed,   // The part of `owed` that was due on the recorded levels too.
+  shares: List<Share>,  // The rest of it, by the areas responsible.
+  new_readings: List<NewReading>,
+  workers: List<WorkerCorrection>,
+}
+
+// Fails with a `workers.Refusal` for the first shift that can't be corrected.
+pub fn correct(case: Case) -> Correction {
+  claim if succeeds {
+    result.workers.size == case.workers.size and every i, entry in case.workers.entry_list() {
+      result.workers[i].name == entry.key and result.workers[i].settles(entry.value)
+    }
+  }
+
+  claim if succeeds {
+    result.owed.pay.units == result.workers.sum(worker => worker.owed.pay.units)
+      and result.new_rest_days == result.workers.sum(worker => worker.new_rest_days)
+  }
+
+  // Rule 1, for what's returned: no shift is judged by a reading of later machinery.
+  claim if succeeds {
+    every worker in result.workers {
+      every shift in worker.shifts {
+        every stay in shift.stays {
+          case.areas.get(stay.area) is some(area)
+            and area.is_unchanged(shift.date, stay.reading.date)
+        }
+      }
+    }
+  }
+
+  agreement = case.agreement
+  site = Site { meter: Meter.new(agreement.formula), bands: agreement.bands, areas: case.areas }
+  workers = case.workers.entry_list().map(entry => {
+    correct_worker(site, agreement.rest_day_minutes, entry.key, entry.value)
+  })
+
+  Correction {
+    owed: total(workers.map(worker => worker.owed)),
+    new_rest_days: workers.sum(worker => worker.new_rest_days),
+    owed_already: total(workers.map(worker => worker.owed_already)),
+    shares: total_by_area(workers.flat_map(worker => worker.shares)),
+    new_readings: new_readings(case.areas),
+    workers,
+  }
+}
+
+fn new_readings(areas: Map<Text, Area>) -> List<NewReading> {
+  var readings = List<NewReading>()
+  for name, area in areas {
+    for reading in area.new.sorted_by(reading => reading.date) {
+      readings.push(NewReading { area: name, reading, reach: area.reach(reading) })
+    }
+  }
+
+  readings
+}

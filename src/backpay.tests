@@ -1,0 +1,39 @@
+import ./samples { factory, march, reading, share, shift, three_bands, three_db }
+import ./workers { Refusal }
+
+const agreement = Agreement { formula: three_db, bands: three_bands, rest_day_minutes: 120 }
+
+fn case_of(workers: List<(Text, Worker)>) -> Case {
+  Case { agreement, areas: factory(), workers: Map.of_pairs(workers) }
+}
+
+test "a case adds up its workers, but their rest isn't pooled" {
+  correction = correct(case_of([
+    ("Ann", Worker { shifts: [shift(10, [("press", 480)])] }),
+    ("Bo", Worker { shifts: [shift(10, [("weld", 480)])] }),
+    ("Cy", Worker { shifts: [shift(10, [("press", 240)])], rest_banked: 100 }),
+    ("Di", Worker { shifts: [] }),
+  ]))
+  expect correction.workers.map(worker => worker.new_rest_days) == [0, 0, 1, 0]
+  expect correction.new_rest_days == 1
+  expect correction.owed == Owed { pay: 29, rest_minutes: 140 }
+  expect correction.owed_already == Owed { pay: 5, rest_minutes: 20 }
+  expect correction.shares == [share("press", 17, 80), share("weld", 7, 40)]
+}
+
+test "a case says how far back each new reading applies" {
+  expect correct(case_of([])).new_readings == [
+    NewReading { area: "press", reading: reading(20, 88), reach: :machine_change(march(10)) },
+    NewReading { area: "weld", reading: reading(20, 88), reach: :unlimited },
+    NewReading { area: "pack", reading: reading(20, 82), reach: :unlimited },
+    NewReading { area: "paint", reading: reading(20, 85), reach: :machine_change(march(10)) },
+  ]
+}
+
+test "one shift without a level refuses the whole case" {
+  case = case_of([
+    ("Ann", Worker { shifts: [shift(10, [("press", 480)])] }),
+    ("Bo", Worker { shifts: [shift(10, [("roof", 480)])] }),
+  ])
+  expect correct(case) fails Refusal { worker: "Bo", .. }
+}
