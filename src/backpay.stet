@@ -1,5 +1,6 @@
 // Corrects workers' noise allowances after a new survey. This is the library's entry point: build a
 // Case, and pass it to `correct`. It reads and writes nothing.
+import time { Date }
 import ./bands { Bands, Owed, total }
 import ./dose { Formula, Meter }
 import ./shares { Share, total_by_area }
@@ -14,12 +15,17 @@ pub data Case { agreement: Agreement, areas: Map<Text, Area>, workers: Map<Text,
 
 pub data NewReading { area: Text, reading: Reading, reach: Reach }
 
+// A reading that was used after its machinery had changed, for want of a later one. The shifts from
+// the first to the last may have been louder or quieter than it says.
+pub data OutdatedReading { area: Text, reading: Reading, first_shift: Date, last_shift: Date }
+
 pub data Correction {
   owed: Owed,
   new_rest_days: Int,
   owed_already: Owed,   // The part of `owed` that was due on the recorded levels too.
   shares: List<Share>,  // The rest of it, by the areas responsible.
   new_readings: List<NewReading>,
+  outdated_readings: List<OutdatedReading>,
   workers: List<WorkerCorrection>,
 }
 
@@ -60,6 +66,7 @@ pub fn correct(case: Case) -> Correction {
     owed_already: total(workers.map(worker => worker.owed_already)),
     shares: total_by_area(workers.flat_map(worker => worker.shares)),
     new_readings: new_readings(case.areas),
+    outdated_readings: outdated_readings(workers),
     workers,
   }
 }
@@ -73,4 +80,27 @@ fn new_readings(areas: Map<Text, Area>) -> List<NewReading> {
   }
 
   readings
+}
+
+fn outdated_readings(workers: [WorkerCorrection]) -> List<OutdatedReading> {
+  var found = Map<(Text, Date), OutdatedReading>()
+  for worker in workers {
+    for shift in worker.shifts {
+      for stay in shift.stays {
+        if not stay.is_outdated { continue }
+        first_use = OutdatedReading {
+          area: stay.area,
+          reading: stay.reading,
+          first_shift: shift.date,
+          last_shift: shift.date,
+        }
+
+        edit outdated = found.get_or_insert((stay.area, stay.reading.date), first_use)
+        if shift.date < outdated.first_shift { outdated.first_shift = shift.date }
+        if outdated.last_shift < shift.date { outdated.last_shift = shift.date }
+      }
+    }
+  }
+
+  found.values().sorted_by(outdated => (outdated.area[..], outdated.first_shift))
 }

@@ -1,4 +1,4 @@
-import ./samples { factory, march, reading, share, shift, three_bands, three_db }
+import ./samples { area, factory, march, reading, share, shift, three_bands, three_db }
 import ./workers { Refusal }
 
 const agreement = Agreement { formula: three_db, bands: three_bands, rest_day_minutes: 120 }
@@ -36,4 +36,24 @@ test "one shift without a level refuses the whole case" {
     ("Bo", Worker { shifts: [shift(10, [("roof", 480)])] }),
   ])
   expect correct(case) fails Refusal { worker: "Bo", .. }
+}
+
+test "a reading that's used after its machinery changed is reported" {
+  days = [12, 4, 9, 5, 15, 26, 24]
+  var case = case_of([("Ann", Worker { shifts: days.map(day => shift(day, [("press", 480)])) })])
+  case.areas["press"] = area([reading(1, 82)], [reading(20, 88)], [5, 15, 25])
+  expect correct(case).outdated_readings == [
+    OutdatedReading {
+      area: "press",
+      reading: reading(1, 82),
+      first_shift: march(5),
+      last_shift: march(12),
+    },
+    OutdatedReading {
+      area: "press",
+      reading: reading(20, 88),
+      first_shift: march(26),
+      last_shift: march(26),
+    },
+  ]
 }

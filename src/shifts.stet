@@ -21,7 +21,13 @@ pub data Shift {
 pub data Site { meter: Meter, bands: Bands, areas: Map<Text, Area> }
 
 // The time that a shift spent in one area, and the readings for that day.
-pub data Stay { area: Text, minutes: Minutes, reading: Reading, recorded: Reading? }
+pub data Stay {
+  area: Text,
+  minutes: Minutes,
+  reading: Reading,
+  recorded: Reading?,
+  is_outdated: Bool = false,  // The machinery changed between the reading and the shift.
+}
 
 pub data ShiftCorrection {
   date: Date,
@@ -115,7 +121,8 @@ pub spec fn Site.recorded_for(self, name: Str, day: Date) -> Reading? {
 fn Site.stay(self, name: Str, minutes: Minutes, day: Date) -> Stay {
   area = @areas.get(name) else fail MissingLevel.unknown_area(name)
   reading = area.reading_on(day) else fail MissingLevel.no_reading(name)
-  Stay { area: name, minutes, reading, recorded: area.recorded_on(day) }
+  is_outdated = area.changed_between(reading.date, day)
+  Stay { area: name, minutes, reading, recorded: area.recorded_on(day), is_outdated }
 }
 
 fn exposures(stays: [Stay]) -> List<Exposure> {
