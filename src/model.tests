@@ -1,0 +1,148 @@
+// Compares the library with a plain model, which walks the calendar a day at a time. The world is
+// small, so that dates often tie, and its levels are 3 dB apart, so that its doses are exact.
+import ./backpay { Agreement, Case, correct }
+import ./bands { Allowance }
+import ./dose { Minutes }
+import ./samples { area, reading, shift, three_bands, three_db }
+import ./shifts { Shift }
+import ./surveys { Level, Reading }
+import ./workers { Refusal, Worker }
+
+const day_count = 6
+const names: List<Text> = ["press", "weld"]
+
+table Loudness | level: Level | weight: Int {
+  db79         | 79           | 1
+  db82         | 82           | 2
+  db85         | 85           | 4
+  db88         | 88           | 8
+  db91         | 91           | 16
+}
+
+table Paid | cents: Int | rest: Int {
+  nothing  | 0          | 0
+  part     | 333        | 20
+  noisy    | 500        | 7
+  too_much | 1500       | 90
+}
+
+type Hours = Int where 0 <= it <= 8
+
+data Day { has_change: Bool, recorded: Loudness?, new: Loudness? }
+
+// The first day usually has a recorded reading, or most cases would be refused.
+data Diary { days: [Day; day_count], first: Loudness, first_is_lost: [Bool; 3] }
+
+data Worked { hours: [Hours; 2], paid: Paid }
+data World { diaries: [Diary; 2], rota: [Worked?; day_count], rest_banked: u8 }
+
+fn Diary.recorded(self, day: Int) -> Loudness? {
+  if day == 0 and @first_is_lost != [true, true, true] { @first } else { @days[day].recorded }
+}
+
+fn Diary.loudness(self, day: Int) -> Loudness? {
+  for later in day..day_count {
+    if later > day and @days[later].has_change { break }
+    if @days[later].new is some(new) { return new }
+  }
+
+  for earlier in reverse 0..=day {
+    if (@days[earlier].new else @recorded(earlier)) is some(last) { return last }
+  }
+
+  none
+}
+
+// The cents and minutes of rest that are owed, or none if a shift has no level.
+fn World.owed(self) -> (Int, Int)? {
+  var cents = 0, rest = 0
+  for day, entry in @rota {
+    worked = entry else continue
+    var noise = 0  // Eight hours at 85 dB make 32.
+    for at, diary in @diaries { noise += worked.hours[at] * (try diary.loudness(day)).weight }
+    (due, rest_due) = if noise >= 64 {
+      (1200, 60)
+    } else if noise >= 32 {
+      (500, 20)
+    } else {
+      (0, 0)
+    }
+
+    if due > worked.paid.cents { cents += due - worked.paid.cents }
+    if rest_due > worked.paid.rest { rest += rest_due - worked.paid.rest }
+  }
+
+  (cents, rest)
+}
+
+fn World.case(self) -> Case {
+  agreement = Agreement { formula: three_db, bands: three_bands, rest_day_minutes: 45 }
+  var case = Case { agreement, areas: Map(), workers: Map() }
+  for at, diary in @diaries {
+    var recorded = List<Reading>(), new = List<Reading>(), changes = List<Int>()
+    for day in [3, 0, 5, 1, 4, 2] {  // The library takes them in any order.
+      if diary.recorded(day) is some(found) { recorded.push(reading(day + 1, found.level)) }
+      if diary.days[day].new is some(found) { new.push(reading(day + 1, found.level)) }
+      if diary.days[day].has_change { changes.push(day + 1) }
+    }
+
+    case.areas[names[at]] = area(recorded, new, changes)
+  }
+
+  var shifts = List<Shift>()
+  for day, entry in @rota {
+    worked = entry else continue
+    minutes: List<(Text, Minutes)> = List.filled_by(2, at => (names[at], worked.hours[at] * 60))
+    shifts.push(shift(day + 1, minutes, Allowance.units(worked.paid.cents), worked.paid.rest))
+  }
+
+  case.workers["Ann"] = Worker { shifts, rest_banked: @rest_banked }
+  case
+}
+
+test "the library agrees with the model" (world: World) {
+  (cents, rest) = world.owed() else {
+    expect correct(world.case()) fails Refusal { reason: :missing_level(:no_reading(_)), .. }
+    return
+  }
+
+  correction = correct(world.case())
+  expect (correction.owed.pay.units, correction.owed.rest_minutes) == (cents, rest)
+  var days = 0
+  for minute in 1..=rest {
+    if (minute + world.rest_banked) % 45 == 0 { days += 1 }
+  }
+
+  expect correction.new_rest_days == days
+  expect correction.shares.sum(share => share.owed.pay) + correction.owed_already.pay
+    == correction.owed.pay
+  expect correction.shares.sum(share => share.owed.rest_minutes)
+      + correction.owed_already.rest_minutes
+    == rest
+}
+
+test "once a correction has been paid, a second one finds nothing" (world: World) {
+  if world.owed() is none { return }
+  var case = world.case()
+  corrected = correct(case).workers[0]
+  edit ann = case.workers.get("Ann") else panic("she's in every case")
+  ann.rest_banked = corrected.minutes_toward_next_rest_day
+  for i, corrected_shift in corrected.shifts {
+    ann.shifts[i].paid += corrected_shift.owed.pay
+    ann.shifts[i].rest_credited += corrected_shift.owed.rest_minutes
+  }
+
+  again = correct(case)
+  expect (again.owed.pay, again.owed.rest_minutes, again.new_rest_days) == (0, 0, 0)
+}
+
+test "with no new readings, no area is responsible" (world: World) {
+  var case = world.case()
+  for (name, diary) in [("press", world.diaries[0]), ("weld", world.diaries[1])] {
+    case.areas[name] = area([reading(1, diary.first.level)], [], [3])
+  }
+
+  correction = correct(case)
+  expect correction.shares.is_empty()
+  expect correction.owed_already == correction.owed
+}
