@@ -1,5 +1,6 @@
 // Corrects workers' noise allowances after a new survey. This is the library's entry point: build a
 // Case, and pass it to `correct`. It reads and writes nothing.
+import json { Json }
 import time { Date }
 import ./bands { Bands, Owed, total }
 import ./dose { Formula, Meter }
@@ -11,7 +12,7 @@ import ./workers { RestDayMinutes, Worker, WorkerCorrection, correct_worker }
 pub data Agreement { formula: Formula, bands: Bands, rest_day_minutes: RestDayMinutes }
 
 // Areas and workers are by name.
-pub data Case { agreement: Agreement, areas: Map<Text, Area>, workers: Map<Text, Worker> }
+pub data Case is Json { agreement: Agreement, areas: Map<Text, Area>, workers: Map<Text, Worker> }
 
 pub data NewReading { area: Text, reading: Reading, reach: Reach }
 
@@ -19,7 +20,7 @@ pub data NewReading { area: Text, reading: Reading, reach: Reach }
 // the first to the last may have been louder or quieter than it says.
 pub data OutdatedReading { area: Text, reading: Reading, first_shift: Date, last_shift: Date }
 
-pub data Correction {
+pub data Correction is Json {
   owed: Owed,
   new_rest_days: Int,
   owed_already: Owed,   // The part of `owed` that was due on the recorded levels too.
