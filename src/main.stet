@@ -1,18 +1,23 @@
-// backpay [FILE]
+// backpay [--shifts | --json] [FILE]
 //
 // Reads a case as JSON, has the library correct it, and prints the result.
 import cli
 import io
 import json
 import system
-import ./backpay { Case }
+import ./backpay { Case, Correction }
+import ./report
 
 // Works out the noise allowances and rest days that are owed after a new survey.
 data Options {
-  file: cli.File?,  // the case, as JSON. Without it, standard input is read
+  file: cli.File?,     // the case, as JSON. Without it, standard input is read
+  lists_shifts: Bool,  // list every shift after the summary
+  prints_json: Bool,   // print the whole correction as JSON, with every shift
 }
 
-Options is cli.Cli { file as "FILE" }
+Options is cli.Cli {
+  file as "FILE", lists_shifts as "--shifts", prints_json as "--json"
+}
 
 // The ways that a run can fail. Each one holds the message for the user.
 type Failure = refused(Text) | read_failed(Text) | write_failed(Text)
@@ -24,10 +29,16 @@ fn read_case(file: cli.File?) -> Case {
   json.decode_strict<Case>(input) catch e { fail Failure.refused("{e}") }
 }
 
+fn format_correction(correction: Correction, options: Options) -> Text {
+  if options.prints_json { return json.encode(correction) + "\n" }
+  summary = report.summary(correction)
+  if options.lists_shifts { summary + "\n" + report.shifts(correction) } else { summary }
+}
+
 fn run(options: Options) {
   case = read_case(options.file)
   correction = backpay.correct(case) catch refusal { fail Failure.refused("{refusal}") }
-  output = json.encode(correction) + "\n"
+  output = format_correction(correction, options)
   io.with_stdout(print => print(output)) catch e {
     fail Failure.write_failed("the output is incomplete: {e.text()}")
   }

@@ -1,17 +1,32 @@
 // These tests run the real main on a simulated machine.
 import server/scenarios { CommandResult, run_command }
-import ./backpay { Correction }
 
 const example: Str = embed "../examples/factory.json"
+const example_report: Str = embed "../test/factory.out"
 
 fn with_tool(scene: fn()) {
   scenarios.run(main, autostart: false, files: [("factory.json", example)], scene)
 }
 
+test "the example's report lists shifts only when asked" with scenarios {
+  with_tool(() => {
+    (summary, _) = example_report.cut_text("\nShifts\n")
+    expect run_command("factory.json") == CommandResult { stdout: summary }
+    expect run_command("--shifts factory.json") == CommandResult { stdout: example_report }
+  })
+}
+
+test "the report says when a reading stops at an earlier one" with scenarios {
+  with_tool(() => {
+    input = example.replace(`89.5 }`, `89.5 }, { "date": "2026-06-01", "level": 87 }`)
+    expect run_command("", input: input).stdout.contains("after the new reading on 2026-06-01")
+  })
+}
+
 test "the example's correction is printed as JSON" with scenarios {
   with_tool(() => {
-    run = run_command("factory.json")
-    expect run == run_command("", input: example)
+    run = run_command("--json factory.json")
+    expect run == run_command("--json", input: example)
     correction = json.decode_strict<Correction>(run.stdout)
     expect correction.workers.map(worker => worker.owed.pay) == [24, 9]
     expect correction.workers.map(worker => worker.new_rest_days) == [1, 0]

@@ -20,7 +20,7 @@ expect_text() {
 
 cp "$(dirname "$0")/../examples/factory.json" case.json
 expect_exit 0 "$PROGRAM" case.json
-expect_text out '"pay":33.00'
+expect_text out 'Total      33.00'
 
 sed 's/"press": 240/"roof": 240/' case.json > mistake.json
 expect_exit 1 "$PROGRAM" mistake.json

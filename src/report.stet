@@ -1,0 +1,88 @@
+// Lays out a correction as tables for people to read.
+import unicode { Align, format_table }
+import ./backpay { Correction }
+import ./bands { Owed }
+import ./surveys { Reach }
+
+pub fn summary(correction: Correction) -> Text {
+  var sections: List<Text> = [new_readings(correction), workers(correction), areas(correction)]
+  if not correction.outdated_readings.is_empty() { sections.push(outdated_readings(correction)) }
+  sections.join("\n")
+}
+
+fn new_readings(correction: Correction) -> Text {
+  var rows: List<List<Text>> = [["Area", "Measured", "dB", "Reaches back"]]
+  for new in correction.new_readings {
+    rows.push([new.area, "{new.reading.date}", "{new.reading.level}", describe(new.reach)])
+  }
+
+  section("New readings", rows, [:left, :left, :right])
+}
+
+fn describe(reach: Reach) -> Text {
+  match reach {
+    :machine_change(date) => "to the machine change on {date}"
+    :earlier_reading(date) => "to the day after the new reading on {date}"
+    :unlimited => "to the first shift"
+  }
+}
+
+fn workers(correction: Correction) -> Text {
+  var rows: List<List<Text>> = [["Worker", "Back pay", "Rest minutes", "New rest days"]]
+  for worker in correction.workers {
+    rows.push(owed_row(worker.name, worker.owed) + ["{worker.new_rest_days}"])
+  }
+
+  rows.push(owed_row("Total", correction.owed) + ["{correction.new_rest_days}"])
+  section("Owed", rows, [:left, :right, :right, :right])
+}
+
+fn areas(correction: Correction) -> Text {
+  var rows: List<List<Text>> = [["Area", "Back pay", "Rest minutes"]]
+  for share in correction.shares { rows.push(owed_row(share.area, share.owed)) }
+  if correction.owed_already != Owed {} {
+    rows.push(owed_row("(due on the recorded levels)", correction.owed_already))
+  }
+
+  section("Areas responsible", rows, [:left, :right, :right])
+}
+
+fn outdated_readings(correction: Correction) -> Text {
+  var rows: List<List<Text>> = [["Area", "Measured", "dB", "Used for shifts"]]
+  for outdated in correction.outdated_readings {
+    used = "{outdated.first_shift} to {outdated.last_shift}"
+    rows.push([outdated.area, "{outdated.reading.date}", "{outdated.reading.level}", used])
+  }
+
+  section("Warning: readings used after the machinery had changed", rows, [:left, :left, :right])
+}
+
+// A row for every shift, so that a worker can check their own.
+pub fn shifts(correction: Correction) -> Text {
+  var rows: List<List<Text>> = [
+    ["Worker", "Shift", "Dose was", "Dose", "Band", "Back pay", "Rest minutes", "Minutes by area"],
+  ]
+  for worker in correction.workers {
+    for shift in worker.shifts {
+      stays = shift.stays.map(stay => "{stay.area} {stay.minutes} at {stay.reading.level} dB")
+      rows.push([
+        worker.name,
+        "{shift.date} {shift.name}".trim_end(),
+        "{shift.recorded_dose}%",
+        "{shift.dose}%",
+        shift.band.name,
+        "{shift.owed.pay}",
+        "{shift.owed.rest_minutes}",
+        stays.join(", "),
+      ])
+    }
+  }
+
+  section("Shifts", rows, [:left, :left, :right, :right, :left, :right, :right])
+}
+
+fn owed_row(label: Str, owed: Owed) -> List<Text> { [label, "{owed.pay}", "{owed.rest_minutes}"] }
+
+fn section(title: Str, rows: [List<Text>], alignments: [Align]) -> Text {
+  "{title}\n{format_table(rows, alignments)}"
+}
