@@ -2,7 +2,7 @@
 // Case, and pass it to `correct`. It reads and writes nothing.
 import json { Json }
 import time { Date }
-import ./bands { Bands, Owed, total }
+import ./bands { Bands, Owed, band_for, total }
 import ./dose { Formula, Meter }
 import ./shares { Share, total_by_area }
 import ./shifts { Site }
@@ -52,6 +52,13 @@ pub fn correct(case: Case) -> Correction {
             and area.is_unchanged(shift.date, stay.reading.date)
         }
       }
+    }
+  }
+
+  // Rule 3, for what's returned: each shift has the agreement's band for its dose.
+  claim if succeeds {
+    every worker in result.workers {
+      every shift in worker.shifts { shift.band == band_for(case.agreement.bands, shift.dose) }
     }
   }
 

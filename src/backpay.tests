@@ -1,3 +1,4 @@
+import ./bands { Band }
 import ./samples { area, factory, march, reading, share, shift, three_bands, three_db }
 import ./workers { Refusal }
 
@@ -56,4 +57,18 @@ test "a reading that's used after its machinery changed is reported" {
       last_shift: march(26),
     },
   ]
+}
+
+test "the loudest day at the highest allowance is shared out exactly" {
+  formula = Formula { criterion_level: 60, criterion_minutes: 1, exchange_rate: 3 }
+  top = Band { name: "top", from_dose: 100, allowance: 100_000_000, rest_minutes: 1440 }
+  var case = case_of([("Ann", Worker { shifts: [shift(10, [("press", 1080), ("weld", 360)])] })])
+  case.agreement = Agreement { formula, bands: [three_bands[0], top], rest_day_minutes: 1 }
+  for name in ["press", "weld"] {
+    case.areas[name] = area([reading(1, 0)], [reading(20, 160)], [])
+  }
+
+  correction = correct(case)
+  expect correction.shares == [share("press", 75_000_000, 1080), share("weld", 25_000_000, 360)]
+  expect correction.new_rest_days == 1440
 }
