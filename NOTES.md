@@ -17,3 +17,15 @@ SPEC.md is a short brief, so these were decided without the owner. Each one can 
 4. Allowances already paid and rest already credited are never taken back, nor set against another shift.
 5. Every shift is made up to what its band earns, and nobody is paid twice for a shift.
 6. Only an area that was found louder is held responsible, and every cent of back pay is accounted for.
+
+## Other rules
+- A machine change takes effect at the start of its date. A reading or a shift on that date belongs to the new machinery.
+- A shift is dated by the day it began, and that day's levels cover all of it.
+- Where a new and a recorded reading share a date, the new one applies. Two readings on one date in the same list are refused.
+- A dose is rounded down to 0.01%, and a dose exactly on a band's edge earns that band.
+- Bands that pay less, or give less rest, for a higher dose are refused.
+- Pay and rest are made up separately, so too much of one never cancels too little of the other.
+- A shift's back pay and rest are shared among the louder areas in proportion to the dose that each added, rounded up to 0.01%. An odd cent or minute goes to the largest remainder, and on a tie to the area listed first.
+- An area with no recorded level for the day counts as having added all of its dose.
+- One bad shift refuses the whole case, so a partial total is never mistaken for the full one. An unknown JSON field or a repeated name does too.
+- Names are matched exactly, including case and spaces.
