@@ -31,7 +31,6 @@ pub fn band_for(bands: Bands, dose: Dose) -> Band {
   claim every at in 0..bands.size { is_in_band(bands, at, dose) == (bands[at] == result) }
 
   at = bands.find_last_where(band => band.from_dose <= dose) else panic("the first band is from 0")
-  prove is_in_band(bands, at, dose)
   bands[at]
 }
 

@@ -141,7 +141,6 @@ proof fn energy_rises(meter: Meter, before: [Exposure], after: [Exposure]) {
 
   if after.size == 0 { return }
   last = after.size - 1
-  louder_weighs_more(meter, 0, after[last].level)
   if before.size == after.size {
     louder_weighs_more(meter, before[last].level, after[last].level)
     energy_rises(meter, before[..last], after[..last])

@@ -29,7 +29,10 @@ pub fn share_out(owed: Owed, causes: [Cause]) -> List<Share> {
 
   var shares = List<Share>()
   for i, cause in causes {
+    // The shares so far hold the pay that was split off for them,
     invariant shares.sum(share => share.owed.pay.units) == pay[..i].sum(part => part.units)
+
+    // and the same goes for rest.
     invariant shares.sum(share => share.owed.rest_minutes) == rest[..i].sum(part => part.units)
 
     shares.push(Share { area: cause.area, owed: Owed { pay: pay[i], rest_minutes: rest[i].units } })

@@ -1,6 +1,6 @@
 // Rebuilds one shift's exposure, and works out what it's still owed.
 import time { Date }
-import ./bands { Allowance, Band, Bands, Owed, a_higher_dose_never_earns_less, band_for }
+import ./bands { Allowance, Band, Bands, Owed, band_for }
 import ./dose { Dose, Exposure, Meter, Minutes }
 import ./shares { Cause, Share, share_out }
 import ./surveys { Area, Reading }
@@ -63,7 +63,6 @@ pub fn Site.correct_shift(self, shift: Shift) -> ShiftCorrection {
 
   // A band that was due on the recorded levels is only owed as far as the new levels bear it out.
   agreed_band = band_for(@bands, min(dose, recorded_dose))
-  proof a_higher_dose_never_earns_less(@bands, min(dose, recorded_dose), dose)
   owed_already = agreed_band.owed_after(shift.paid, shift.rest_credited)
   shares = share_out(owed.minus(owed_already), @causes(stays))
 

@@ -106,7 +106,6 @@ fn repeated_date(shifts: [Shift]) -> Date? {
   var seen = Set<(Date, Text)>()
   for at, shift in shifts {
     invariant every earlier in shifts[..at] { seen.has((earlier.date, earlier.name)) }
-    invariant are_distinct(shifts[..at])
 
     if seen.has((shift.date, shift.name)) { return shift.date }
     seen.add((shift.date, shift.name))
