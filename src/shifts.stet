@@ -101,20 +101,24 @@ pub spec fn Stay.was_louder(self) -> Bool {
   @minutes > 0 and if @recorded is some(recorded) { recorded.level < @reading.level } else { true }
 }
 
+// There's a stay for each of the shift's areas, with that area's own readings for the day.
 pub spec fn Site.are_stays_of(self, shift: Shift, stays: [Stay]) -> Bool {
   stays.size == shift.minutes.size and every i, entry in shift.minutes.entry_list() {
     stays[i].area == entry.key
       and stays[i].minutes == entry.value
-      and @reading_for(entry.key, shift.date) == stays[i].reading
+      and @has_readings_of(stays[i], shift.date)
   }
+}
+
+pub spec fn Site.has_readings_of(self, stay: Stay, day: Date) -> Bool {
+  @areas.get(stay.area) is some(area)
+    and area.reading_on(day) == stay.reading
+    and area.recorded_on(day) == stay.recorded
+    and stay.is_outdated == not area.is_unchanged(stay.reading.date, day)
 }
 
 pub spec fn Site.reading_for(self, name: Str, day: Date) -> Reading? {
   (try @areas.get(name)).reading_on(day)
-}
-
-pub spec fn Site.recorded_for(self, name: Str, day: Date) -> Reading? {
-  (try @areas.get(name)).recorded_on(day)
 }
 
 fn Site.stay(self, name: Str, minutes: Minutes, day: Date) -> Stay {

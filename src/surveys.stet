@@ -63,7 +63,16 @@ pub fn Area.reach(self, reading: Reading) -> Reach {
 }
 
 // The reading that was on file for a day, before the new survey.
-pub fn Area.recorded_on(self, day: Date) -> Reading? { latest(@recorded, day) }
+pub fn Area.recorded_on(self, day: Date) -> Reading? {
+  claim (result is none) == every reading in @recorded { day < reading.date }
+  claim if result is some(reading) {
+    @recorded.has(reading)
+      and reading.date <= day
+      and every other in @recorded { other.date <= reading.date or day < other.date }
+  }
+
+  latest(@recorded, day)
+}
 
 // The reading that applies to a day, after the new survey.
 pub fn Area.reading_on(self, day: Date) -> Reading? {
@@ -84,6 +93,11 @@ pub fn Area.reading_on(self, day: Date) -> Reading? {
         and (@new.has(reading) or @recorded.has(reading))
         and (every other in @new { other.date <= reading.date or day < other.date })
         and (every other in @recorded { other.date <= reading.date or day < other.date }))
+  }
+
+  // A recorded reading gives way to a new one of the same date.
+  claim if result is some(reading) {
+    every other in @new { other.date != reading.date or other == reading }
   }
 
   claim if result is none {
