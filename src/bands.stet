@@ -29,6 +29,7 @@ pub fn band_for(bands: Bands, dose: Dose) -> Band {
   // Rule 3: a dose is in exactly one band, and that's the one it earns.
   claim bands.has(result)
   claim every at in 0..bands.size { is_in_band(bands, at, dose) == (bands[at] == result) }
+  claim never panics
 
   at = bands.find_last_where(band => band.from_dose <= dose) else panic("the first band is from 0")
   bands[at]

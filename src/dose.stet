@@ -56,8 +56,14 @@ fn Meter.weight(self, level: Level) -> i128 {
   if level < @formula.threshold { 0 } else { @weights[level.units] }
 }
 
+// What some minutes at a level count for. A dose is in proportion to the sum of these.
+pub spec fn Meter.energy(self, level: Level, minutes: Int) -> Int { @weight(level) * minutes }
+
+// The dose that this much energy makes, in hundredths of a percent.
+pub spec fn Meter.dose_units(self, energy: Int) -> Int { energy * 10_000 / @criterion_energy() }
+
 spec fn Meter.exact_energy_of(self, exposure: Exposure) -> Int {
-  @weight(exposure.level) * exposure.minutes
+  @energy(exposure.level, exposure.minutes)
 }
 
 spec fn Meter.exact_energy(self, exposures: [Exposure]) -> Int {
@@ -71,7 +77,7 @@ fn Meter.criterion_energy(self) -> i128 {
 
 // The dose is rounded down, so it reaches a band only if the unrounded dose does.
 pub fn Meter.dose(self, exposures: [Exposure]) -> Dose {
-  claim result.units == @exact_energy(exposures) * 10_000 / @criterion_energy()
+  claim result.units == @dose_units(@exact_energy(exposures))
 
   energy = exposures.sum(exposure => @weight(exposure.level) * exposure.minutes)
   Dose.units(Int(energy * 10_000 / @criterion_energy()))
@@ -116,6 +122,11 @@ pub proof fn moving_to_a_louder_area(
   sum_with(before, quiet, after[quiet], exposure => meter.exact_energy_of(exposure))
   sum_with(between, loud, after[loud], exposure => meter.exact_energy_of(exposure))
   louder_weighs_more(meter, before[quiet].level, before[loud].level)
+  prove meter.energy(before[quiet].level, moved) <= meter.energy(before[loud].level, moved)
+  prove meter.exact_energy(between)
+    == meter.exact_energy(before) - meter.energy(before[quiet].level, moved)
+  prove meter.exact_energy(after)
+    == meter.exact_energy(between) + meter.energy(before[loud].level, moved)
   prove meter.exact_energy(before) <= meter.exact_energy(after)
 }
 

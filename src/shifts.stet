@@ -49,9 +49,10 @@ pub fn Site.correct_shift(self, shift: Shift) -> ShiftCorrection {
 
   // The dose is from all of the shift's time, at the levels that apply to its day.
   claim if succeeds { @are_stays_of(shift, result.stays) }
-  claim if succeeds { result.dose == @meter.dose(exposures(result.stays)) }
+  claim if succeeds { result.is_measured_by(@meter) }
   claim if succeeds { result.band == band_for(@bands, result.dose) }
   claim if succeeds { result.settles(shift) }
+  claim if succeeds { result.sets_apart_what_was_due(shift, @bands) }
   claim if succeeds { result.is_accounted_for() }
 
   stays = shift.minutes.entry_list().map(entry => @stay(entry.key, entry.value, shift.date))
@@ -59,7 +60,7 @@ pub fn Site.correct_shift(self, shift: Shift) -> ShiftCorrection {
   band = band_for(@bands, dose)
   owed = band.owed_after(shift.paid, shift.rest_credited)
 
-  recorded_dose = @meter.dose(stays.filter_map(stay => stay.recorded_exposure()))
+  recorded_dose = @recorded_dose(stays)
 
   // A band that was due on the recorded levels is only owed as far as the new levels bear it out.
   agreed_band = band_for(@bands, min(dose, recorded_dose))
@@ -79,12 +80,32 @@ pub fn Site.correct_shift(self, shift: Shift) -> ShiftCorrection {
   }
 }
 
+// Both doses are of all the shift's stays: one at the levels that apply, and one at those on file.
+pub spec fn ShiftCorrection.is_measured_by(self, meter: Meter) -> Bool {
+  @dose.units == meter.dose_units(@stays.sum(stay => stay.energy(meter)))
+    and @recorded_dose.units == meter.dose_units(@stays.sum(stay => stay.recorded_energy(meter)))
+}
+
+pub spec fn Stay.energy(self, meter: Meter) -> Int { meter.energy(@reading.level, @minutes) }
+
+pub spec fn Stay.recorded_energy(self, meter: Meter) -> Int {
+  if @recorded is some(recorded) { meter.energy(recorded.level, @minutes) } else { 0 }
+}
+
 // Rules 4 and 5: the worker ends up with what they had or what the band earns, whichever is more.
 pub spec fn ShiftCorrection.settles(self, shift: Shift) -> Bool {
   @date == shift.date
     and @name == shift.name
     and shift.paid + @owed.pay == max(shift.paid, @band.allowance)
     and shift.rest_credited + @owed.rest_minutes == max(shift.rest_credited, @band.rest_minutes)
+}
+
+// What was due already is the shortfall from the recorded dose's band, up to what's owed now.
+pub spec fn ShiftCorrection.sets_apart_what_was_due(self, shift: Shift, bands: Bands) -> Bool {
+  due = band_for(bands, @recorded_dose)
+  @owed_already.pay.units == min(max(due.allowance.units - shift.paid.units, 0), @owed.pay.units)
+    and @owed_already.rest_minutes
+      == min(max(due.rest_minutes - shift.rest_credited, 0), @owed.rest_minutes)
 }
 
 // Rule 6: the parts add up to what's owed, and each share is for an area that was found louder.
@@ -138,6 +159,12 @@ fn exposures(stays: [Stay]) -> List<Exposure> {
 }
 
 fn Stay.exposure(self) -> Exposure { Exposure { level: @reading.level, minutes: @minutes } }
+
+fn Site.recorded_dose(self, stays: [Stay]) -> Dose {
+  claim result.units == @meter.dose_units(stays.sum(stay => stay.recorded_energy(@meter)))
+
+  @meter.dose(stays.filter_map(stay => stay.recorded_exposure()))
+}
 
 fn Stay.recorded_exposure(self) -> Exposure? {
   Exposure { level: (try @recorded).level, minutes: @minutes }
