@@ -86,6 +86,7 @@ pub fn Meter.dose(self, exposures: [Exposure]) -> Dose {
 // What an exposure adds to a dose, beyond the same minutes at a former level. It's rounded up,
 // because the smallest rise can still be the one that takes a shift into the next band.
 pub fn Meter.added_dose(self, exposure: Exposure, former: Level?) -> Dose {
+  claim result.units == @added_units(exposure.level, exposure.minutes, former)
   claim if result > 0 { exposure.minutes > 0 }
   claim if result > 0 and former is some(level) { level < exposure.level }
 
@@ -95,6 +96,11 @@ pub fn Meter.added_dose(self, exposure: Exposure, former: Level?) -> Dose {
   added =
     (energy * 10_000).div_round(@criterion_energy(), :ceiling) else panic("weights are positive")
   Dose.units(Int(added))
+}
+
+pub spec fn Meter.added_units(self, level: Level, minutes: Minutes, former: Level?) -> Int {
+  before = if former is some(former_level) { @energy(former_level, minutes) } else { 0 }
+  (max(@energy(level, minutes) - before, 0) * 10_000).ceil_div(@criterion_energy())
 }
 
 // Rule 2: moving minutes from one area to a louder one never lowers the dose.
@@ -164,4 +170,8 @@ proof fn louder_weighs_more(meter: Meter, quiet: Level, loud: Level) {
   require quiet <= loud
 
   claim 0 <= meter.weight(quiet) <= meter.weight(loud)
+}
+
+pub proof fn dose_rises_with_energy(meter: Meter, less: Int, more: Int) {
+  claim if less <= more { meter.dose_units(less) <= meter.dose_units(more) }
 }

@@ -13,6 +13,11 @@ type WholeMinutes = Decimal(0)
 pub fn share_out(owed: Owed, causes: [Cause]) -> List<Share> {
   require owed.pay >= 0, owed.rest_minutes >= 0
 
+  // Every caller proves that there's a cause for what's owed, so neither panic can be reached.
+  proved require owed.pay >= 0, owed.rest_minutes >= 0
+  proved require owed == Owed {} or causes.any(cause => cause.added_dose > 0)
+
+  claim never panics
   claim result.sum(share => share.owed.pay.units) == owed.pay.units
   claim result.sum(share => share.owed.rest_minutes) == owed.rest_minutes
   claim every share in result {

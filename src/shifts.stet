@@ -1,7 +1,7 @@
 // Rebuilds one shift's exposure, and works out what it's still owed.
 import time { Date }
 import ./bands { Allowance, Band, Bands, Owed, band_for }
-import ./dose { Dose, Exposure, Meter, Minutes }
+import ./dose { Dose, Exposure, Meter, Minutes, dose_rises_with_energy }
 import ./shares { Cause, Share, share_out }
 import ./surveys { Area, Reading }
 
@@ -56,7 +56,7 @@ pub fn Site.correct_shift(self, shift: Shift) -> ShiftCorrection {
   claim if succeeds { result.is_accounted_for() }
 
   stays = shift.minutes.entry_list().map(entry => @stay(entry.key, entry.value, shift.date))
-  dose = @meter.dose(exposures(stays))
+  dose = @dose(stays)
   band = band_for(@bands, dose)
   owed = band.owed_after(shift.paid, shift.rest_credited)
 
@@ -149,13 +149,10 @@ fn Site.stay(self, name: Str, minutes: Minutes, day: Date) -> Stay {
   Stay { area: name, minutes, reading, recorded: area.recorded_on(day), is_outdated }
 }
 
-fn exposures(stays: [Stay]) -> List<Exposure> {
-  claim result.size == stays.size
-  claim every i, stay in stays {
-    result[i].level == stay.reading.level and result[i].minutes == stay.minutes
-  }
+fn Site.dose(self, stays: [Stay]) -> Dose {
+  claim result.units == @meter.dose_units(stays.sum(stay => stay.energy(@meter)))
 
-  stays.map(stay => stay.exposure())
+  @meter.dose(stays.map(stay => stay.exposure()))
 }
 
 fn Stay.exposure(self) -> Exposure { Exposure { level: @reading.level, minutes: @minutes } }
@@ -175,11 +172,20 @@ fn Site.causes(self, stays: [Stay]) -> List<Cause> {
     stays.any(stay => stay.area == cause.area and stay.was_louder())
   }
 
+  // A dose can't rise unless some area is a cause of it.
+  spec energy = stays.sum(stay => stay.energy(@meter))
+  spec recorded_energy = stays.sum(stay => stay.recorded_energy(@meter))
+  claim if @meter.dose_units(recorded_energy) < @meter.dose_units(energy) {
+    result.any(cause => cause.added_dose > 0)
+  }
+
   var causes = List<Cause>()
   for stay in stays {
     added_dose = @meter.added_dose(stay.exposure(), stay.recorded?.level)
     if added_dose > 0 { causes.push(Cause { area: stay.area, added_dose }) }
   }
 
+  prove if recorded_energy < energy { causes.any(cause => cause.added_dose > 0) }
+  proof dose_rises_with_energy(@meter, energy, recorded_energy)
   causes
 }
