@@ -60,7 +60,7 @@ fn Meter.weight(self, level: Level) -> i128 {
 pub spec fn Meter.energy(self, level: Level, minutes: Int) -> Int { @weight(level) * minutes }
 
 // The dose that this much energy makes, in hundredths of a percent.
-pub spec fn Meter.dose_units(self, energy: Int) -> Int { energy * 10_000 / @criterion_energy() }
+pub spec fn Meter.dose_units(self, energy: Int) -> Int { energy * 10_000 / @full_energy() }
 
 spec fn Meter.exact_energy_of(self, exposure: Exposure) -> Int {
   @energy(exposure.level, exposure.minutes)
@@ -71,6 +71,12 @@ spec fn Meter.exact_energy(self, exposures: [Exposure]) -> Int {
 }
 
 // The energy of a 100% dose.
+spec fn Meter.full_energy(self) -> Int {
+  claim result > 0
+
+  @weights[@formula.criterion_level.units] * @formula.criterion_minutes
+}
+
 fn Meter.criterion_energy(self) -> i128 {
   @weights[@formula.criterion_level.units] * @formula.criterion_minutes
 }
@@ -100,7 +106,7 @@ pub fn Meter.added_dose(self, exposure: Exposure, former: Level?) -> Dose {
 
 pub spec fn Meter.added_units(self, level: Level, minutes: Minutes, former: Level?) -> Int {
   before = if former is some(former_level) { @energy(former_level, minutes) } else { 0 }
-  (max(@energy(level, minutes) - before, 0) * 10_000).ceil_div(@criterion_energy())
+  (max(@energy(level, minutes) - before, 0) * 10_000).ceil_div(@full_energy())
 }
 
 // Rule 2: moving minutes from one area to a louder one never lowers the dose.

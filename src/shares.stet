@@ -26,6 +26,19 @@ pub fn share_out(owed: Owed, causes: [Cause]) -> List<Share> {
       and causes.any(cause => cause.area == share.area)
   }
 
+  spec whole = causes.sum(cause => cause.added_dose.units)
+  claim result.size == if owed == Owed {} { 0 } else { causes.size }
+  claim every i, share in result {
+    share.area == causes[i].area
+      and is_in_proportion(share.owed.pay.units, owed.pay.units, causes[i].added_dose.units, whole)
+      and is_in_proportion(
+        share.owed.rest_minutes,
+        owed.rest_minutes,
+        causes[i].added_dose.units,
+        whole,
+      )
+  }
+
   if owed == Owed {} { return [] }
   weights = causes.map(cause => cause.added_dose.units)
   pay = owed.pay.split_by_weights(weights) else panic("only added dose raises a shift's band")
@@ -44,6 +57,11 @@ pub fn share_out(owed: Owed, causes: [Cause]) -> List<Share> {
   }
 
   shares
+}
+
+// True if `part` is amount × weight ÷ whole, rounded up or down.
+pub spec fn is_in_proportion(part: Int, amount: Int, weight: Int, whole: Int) -> Bool {
+  (part - 1) * whole < amount * weight < (part + 1) * whole
 }
 
 // One share for each area, with the largest first.

@@ -2,7 +2,7 @@
 import time { Date }
 import ./bands { Allowance, Band, Bands, Owed, band_for }
 import ./dose { Dose, Exposure, Meter, Minutes, dose_rises_with_energy }
-import ./shares { Cause, Share, share_out }
+import ./shares { Cause, Share, is_in_proportion, share_out }
 import ./surveys { Area, Reading }
 
 pub type MinutesByArea = Map<Text, Minutes>
@@ -54,6 +54,7 @@ pub fn Site.correct_shift(self, shift: Shift) -> ShiftCorrection {
   claim if succeeds { result.settles(shift) }
   claim if succeeds { result.sets_apart_what_was_due(shift, @bands) }
   claim if succeeds { result.is_accounted_for() }
+  claim if succeeds { result.is_shared_fairly(@meter) }
 
   stays = shift.minutes.entry_list().map(entry => @stay(entry.key, entry.value, shift.date))
   dose = @dose(stays)
@@ -118,6 +119,24 @@ pub spec fn ShiftCorrection.is_accounted_for(self) -> Bool {
     }
 }
 
+// Each area that added to the dose has one share, in proportion to what it added.
+pub spec fn ShiftCorrection.is_shared_fairly(self, meter: Meter) -> Bool {
+  louder = @stays.filter(stay => stay.added_units(meter) > 0)
+  whole = louder.sum(stay => stay.added_units(meter))
+  pay = @owed.pay.units - @owed_already.pay.units
+  rest = @owed.rest_minutes - @owed_already.rest_minutes
+  @shares.size == (if pay == 0 and rest == 0 { 0 } else { louder.size })
+    and every i, share in @shares {
+      share.area == louder[i].area
+        and is_in_proportion(share.owed.pay.units, pay, louder[i].added_units(meter), whole)
+        and is_in_proportion(share.owed.rest_minutes, rest, louder[i].added_units(meter), whole)
+    }
+}
+
+pub spec fn Stay.added_units(self, meter: Meter) -> Int {
+  meter.added_units(@reading.level, @minutes, @recorded?.level)
+}
+
 pub spec fn Stay.was_louder(self) -> Bool {
   @minutes > 0 and if @recorded is some(recorded) { recorded.level < @reading.level } else { true }
 }
@@ -171,6 +190,13 @@ fn Site.causes(self, stays: [Stay]) -> List<Cause> {
   claim every cause in result {
     stays.any(stay => stay.area == cause.area and stay.was_louder())
   }
+
+  spec louder = stays.filter(stay => stay.added_units(@meter) > 0)
+  claim result.size == louder.size and every i, stay in louder {
+    result[i].area == stay.area and result[i].added_dose.units == stay.added_units(@meter)
+  }
+
+  claim result.sum(cause => cause.added_dose.units) == louder.sum(stay => stay.added_units(@meter))
 
   // A dose can't rise unless some area is a cause of it.
   spec energy = stays.sum(stay => stay.energy(@meter))
