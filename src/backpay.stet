@@ -4,7 +4,7 @@ import json { Json }
 import time { Date }
 import ./bands { Bands, Owed, band_for, total }
 import ./dose { Formula, Meter }
-import ./shares { Share, total_by_area }
+import ./shares { Share, add_up_to, is_total_by_area, total_by_area }
 import ./shifts { Site }
 import ./surveys { Area, Reach, Reading }
 import ./workers { RestDayMinutes, Worker, WorkerCorrection, correct_worker }
@@ -38,10 +38,8 @@ pub fn correct(case: Case) -> Correction {
     }
   }
 
-  claim if succeeds {
-    result.owed.pay.units == result.workers.sum(worker => worker.owed.pay.units)
-      and result.new_rest_days == result.workers.sum(worker => worker.new_rest_days)
-  }
+  claim if succeeds { result.totals_its_workers() }
+  claim if succeeds { add_up_to(result.owed, result.owed_already, result.shares) }
 
   // Rule 1, for what's returned: no shift is judged by a reading of later machinery.
   claim if succeeds {
@@ -68,6 +66,7 @@ pub fn correct(case: Case) -> Correction {
     correct_worker(site, agreement.rest_day_minutes, entry.key, entry.value)
   })
 
+  proof workers_add_up(workers)
   Correction {
     owed: total(workers.map(worker => worker.owed)),
     new_rest_days: workers.sum(worker => worker.new_rest_days),
@@ -77,6 +76,16 @@ pub fn correct(case: Case) -> Correction {
     outdated_readings: outdated_readings(workers),
     workers,
   }
+}
+
+// Each of the case's figures is the sum of the workers' own.
+pub spec fn Correction.totals_its_workers(self) -> Bool {
+  @owed.pay.units == @workers.sum(worker => worker.owed.pay.units)
+    and @owed.rest_minutes == @workers.sum(worker => worker.owed.rest_minutes)
+    and @new_rest_days == @workers.sum(worker => worker.new_rest_days)
+    and @owed_already.pay.units == @workers.sum(worker => worker.owed_already.pay.units)
+    and @owed_already.rest_minutes == @workers.sum(worker => worker.owed_already.rest_minutes)
+    and is_total_by_area(@shares, @workers.flat_map(worker => worker.shares))
 }
 
 fn new_readings(areas: Map<Text, Area>) -> List<NewReading> {
@@ -111,4 +120,18 @@ fn outdated_readings(workers: [WorkerCorrection]) -> List<OutdatedReading> {
   }
 
   found.values().sorted_by(outdated => (outdated.area[..], outdated.first_shift))
+}
+
+proof fn workers_add_up(workers: [WorkerCorrection]) {
+  require every worker in workers { add_up_to(worker.owed, worker.owed_already, worker.shares) }
+
+  spec shares = workers.flat_map(worker => worker.shares)
+  claim workers.sum(worker => worker.owed_already.pay.units)
+      + shares.sum(share => share.owed.pay.units)
+    == workers.sum(worker => worker.owed.pay.units)
+  claim workers.sum(worker => worker.owed_already.rest_minutes)
+      + shares.sum(share => share.owed.rest_minutes)
+    == workers.sum(worker => worker.owed.rest_minutes)
+
+  if workers.size > 0 { workers_add_up(workers[..workers.size - 1]) }
 }

@@ -66,14 +66,93 @@ pub spec fn is_in_proportion(part: Int, amount: Int, weight: Int, whole: Int) ->
 
 // One share for each area, with the largest first.
 pub fn total_by_area(shares: [Share]) -> List<Share> {
+  claim is_total_by_area(result, shares)
+
   var totals = Map<Text, Owed>()
-  for share in shares {
+  for at, share in shares {
+    invariant every area: Text {
+      (totals.get(area) else Owed {}).pay.units == pay_for(shares[..at], area)
+    }
+
+    invariant every area: Text {
+      (totals.get(area) else Owed {}).rest_minutes == rest_for(shares[..at], area)
+    }
+
+    invariant every area, _ in totals { shares.any(part => part.area == area) }
+    invariant totals.entry_list().sum(entry => entry.value.pay.units)
+      == shares[..at].sum(part => part.owed.pay.units)
+    invariant totals.entry_list().sum(entry => entry.value.rest_minutes)
+      == shares[..at].sum(part => part.owed.rest_minutes)
+
     edit owed = totals.get_or_insert(share.area, Owed {})
     owed.pay += share.owed.pay
     owed.rest_minutes += share.owed.rest_minutes
   }
 
   var merged = totals.map((area, owed) => Share { area, owed })
+  spec unsorted = merged
+  prove has_each_area_once(merged)
+  prove every area: Text {
+    pay_for(merged, area) == pay_for(shares, area)
+      and rest_for(merged, area) == rest_for(shares, area)
+  } by {
+    only_share_for(merged, area)
+  }
+
   merged.sort_by(share => (-share.owed.pay, -share.owed.rest_minutes, share.area[..]))
+  prove every area: Text {
+    pay_for(merged, area) == pay_for(unsorted, area)
+      and rest_for(merged, area) == rest_for(unsorted, area)
+  }
+
   merged
+}
+
+// True if `totals` gives each area just what it has in `parts`, and names no other area.
+pub spec fn is_total_by_area(totals: [Share], parts: [Share]) -> Bool {
+  has_each_area_once(totals)
+    and (every total in totals { parts.any(part => part.area == total.area) })
+    and (every area: Text { pay_for(totals, area) == pay_for(parts, area) })
+    and (every area: Text { rest_for(totals, area) == rest_for(parts, area) })
+    and totals.sum(share => share.owed.pay.units) == parts.sum(share => share.owed.pay.units)
+    and totals.sum(share => share.owed.rest_minutes) == parts.sum(share => share.owed.rest_minutes)
+}
+
+spec fn has_each_area_once(shares: [Share]) -> Bool {
+  every i in 0..shares.size {
+    every j in 0..i { shares[i].area != shares[j].area }
+  }
+}
+
+// In cents.
+spec fn pay_for(shares: [Share], area: Str) -> Int {
+  shares.sum(share => if share.area == area { share.owed.pay.units } else { 0 })
+}
+
+spec fn rest_for(shares: [Share], area: Str) -> Int {
+  shares.sum(share => if share.area == area { share.owed.rest_minutes } else { 0 })
+}
+
+// Rule 6: every cent and minute that's owed was either due already, or is in an area's share.
+pub spec fn add_up_to(owed: Owed, owed_already: Owed, shares: [Share]) -> Bool {
+  owed_already.pay.units + shares.sum(share => share.owed.pay.units) == owed.pay.units
+    and owed_already.rest_minutes + shares.sum(share => share.owed.rest_minutes)
+      == owed.rest_minutes
+}
+
+proof fn only_share_for(shares: [Share], area: Str) {
+  require has_each_area_once(shares)
+
+  claim every share in shares {
+    if share.area == area {
+      pay_for(shares, area) == share.owed.pay.units
+        and rest_for(shares, area) == share.owed.rest_minutes
+    }
+  }
+
+  claim if shares.all(share => share.area != area) {
+    pay_for(shares, area) == 0 and rest_for(shares, area) == 0
+  }
+
+  if shares.size > 0 { only_share_for(shares[..shares.size - 1], area) }
 }

@@ -2,7 +2,7 @@
 import time { Date }
 import ./bands { Allowance, Band, Bands, Owed, band_for }
 import ./dose { Dose, Exposure, Meter, Minutes, dose_rises_with_energy }
-import ./shares { Cause, Share, is_in_proportion, share_out }
+import ./shares { Cause, Share, add_up_to, is_in_proportion, share_out }
 import ./surveys { Area, Reading }
 
 pub type MinutesByArea = Map<Text, Minutes>
@@ -111,12 +111,9 @@ pub spec fn ShiftCorrection.sets_apart_what_was_due(self, shift: Shift, bands: B
 
 // Rule 6: the parts add up to what's owed, and each share is for an area that was found louder.
 pub spec fn ShiftCorrection.is_accounted_for(self) -> Bool {
-  @owed_already.pay.units + @shares.sum(share => share.owed.pay.units) == @owed.pay.units
-    and @owed_already.rest_minutes + @shares.sum(share => share.owed.rest_minutes)
-      == @owed.rest_minutes
-    and every share in @shares {
-      @stays.any(stay => stay.area == share.area and stay.was_louder())
-    }
+  add_up_to(@owed, @owed_already, @shares) and every share in @shares {
+    @stays.any(stay => stay.area == share.area and stay.was_louder())
+  }
 }
 
 // Each area that added to the dose has one share, in proportion to what it added.

@@ -2,7 +2,7 @@
 import time { Date }
 import ./bands { Owed, total }
 import ./dose { Minutes }
-import ./shares { Share, total_by_area }
+import ./shares { Share, add_up_to, is_total_by_area, total_by_area }
 import ./shifts { MissingLevel, Shift, ShiftCorrection, Site }
 
 pub type RestDayMinutes = Minutes where it >= 1
@@ -45,6 +45,8 @@ pub fn correct_worker(
   worker: Worker,
 ) -> WorkerCorrection {
   claim if succeeds { result.name == name and result.settles(worker) }
+  claim if succeeds { result.totals_its_shifts() }
+  claim if succeeds { add_up_to(result.owed, result.owed_already, result.shares) }
   claim if succeeds {
     every i, shift in worker.shifts { result.shifts[i] == site.correct_shift(shift) }
   }
@@ -68,6 +70,7 @@ pub fn correct_worker(
     }
   })
 
+  proof shifts_add_up(shifts)
   owed = total(shifts.map(shift => shift.owed))
   rest = worker.rest_banked + owed.rest_minutes
   WorkerCorrection {
@@ -92,6 +95,13 @@ pub spec fn WorkerCorrection.settles(self, worker: Worker) -> Bool {
     and @owed.rest_minutes >= 0
 }
 
+// Rule 6: each area's total is the sum of its shares of the shifts, and so is what was due already.
+pub spec fn WorkerCorrection.totals_its_shifts(self) -> Bool {
+  @owed_already.pay.units == @shifts.sum(shift => shift.owed_already.pay.units)
+    and @owed_already.rest_minutes == @shifts.sum(shift => shift.owed_already.rest_minutes)
+    and is_total_by_area(@shares, @shifts.flat_map(shift => shift.shares))
+}
+
 spec fn are_distinct(shifts: [Shift]) -> Bool {
   every i in 0..shifts.size {
     every j in 0..i {
@@ -112,4 +122,18 @@ fn repeated_date(shifts: [Shift]) -> Date? {
   }
 
   none
+}
+
+proof fn shifts_add_up(shifts: [ShiftCorrection]) {
+  require every shift in shifts { add_up_to(shift.owed, shift.owed_already, shift.shares) }
+
+  spec shares = shifts.flat_map(shift => shift.shares)
+  claim shifts.sum(shift => shift.owed_already.pay.units)
+      + shares.sum(share => share.owed.pay.units)
+    == shifts.sum(shift => shift.owed.pay.units)
+  claim shifts.sum(shift => shift.owed_already.rest_minutes)
+      + shares.sum(share => share.owed.rest_minutes)
+    == shifts.sum(shift => shift.owed.rest_minutes)
+
+  if shifts.size > 0 { shifts_add_up(shifts[..shifts.size - 1]) }
 }
