@@ -7,7 +7,9 @@ import ./dose { Formula, Meter }
 import ./shares { Share, add_up_to, is_total_by_area, total_by_area }
 import ./shifts { Site }
 import ./surveys { Area, Reach, Reading }
-import ./workers { RestDayMinutes, Worker, WorkerCorrection, correct_worker }
+import ./workers {
+  RestDayMinutes, Worker, WorkerCorrection, correct_worker, only_remeasured_areas_are_responsible,
+}
 
 pub data Agreement { formula: Formula, bands: Bands, rest_day_minutes: RestDayMinutes }
 
@@ -32,9 +34,13 @@ pub data Correction is Json {
 
 // Fails with a `workers.Refusal` for the first shift that can't be corrected.
 pub fn correct(case: Case) -> Correction {
+  claim succeeds == every _, worker in case.workers { worker.can_be_corrected(case.site()) }
+
+  // Each worker's own shifts are corrected, by the case's areas and its agreement.
   claim if succeeds {
     result.workers.size == case.workers.size and every i, entry in case.workers.entry_list() {
-      result.workers[i].name == entry.key and result.workers[i].settles(entry.value)
+      result.workers[i].name == entry.key
+        and result.workers[i].corrects(entry.value, case.site(), case.agreement.rest_day_minutes)
     }
   }
 
@@ -53,6 +59,19 @@ pub fn correct(case: Case) -> Correction {
     }
   }
 
+  // Short of that, the next new reading is the one used.
+  claim if succeeds {
+    every worker in result.workers {
+      every shift in worker.shifts {
+        every stay in shift.stays {
+          case.areas.get(stay.area) is some(area) and every reading in area.new {
+            if area.reaches_back(reading, shift.date) { stay.reading == reading }
+          }
+        }
+      }
+    }
+  }
+
   // Rule 3, for what's returned: each shift has the agreement's band for its dose.
   claim if succeeds {
     every worker in result.workers {
@@ -60,11 +79,32 @@ pub fn correct(case: Case) -> Correction {
     }
   }
 
-  agreement = case.agreement
-  site = Site { meter: Meter.new(agreement.formula), bands: agreement.bands, areas: case.areas }
+  // Rule 6, for what's returned: it takes a new reading to make an area responsible.
+  claim if succeeds {
+    every share in result.shares {
+      case.areas.get(share.area) is some(area) and area.new.size > 0
+    }
+  }
+
+  site = case.site()
   workers = case.workers.entry_list().map(entry => {
-    correct_worker(site, agreement.rest_day_minutes, entry.key, entry.value)
+    correct_worker(site, case.agreement.rest_day_minutes, entry.key, entry.value)
   })
+
+  prove every i, worker in workers {
+    every share in worker.shares { site.has_new_reading(share.area) }
+  } by {
+    only_remeasured_areas_are_responsible(
+      worker,
+      case.workers.entry_list()[i].value,
+      site,
+      case.agreement.rest_day_minutes,
+    )
+  }
+
+  prove every share in workers.flat_map(worker => worker.shares) {
+    site.has_new_reading(share.area)
+  }
 
   proof workers_add_up(workers)
   Correction {
@@ -76,6 +116,14 @@ pub fn correct(case: Case) -> Correction {
     outdated_readings: outdated_readings(workers),
     workers,
   }
+}
+
+// What the case's shifts are judged by.
+pub fn Case.site(self) -> Site {
+  claim result.meter.formula == @agreement.formula
+  claim result.bands == @agreement.bands and identical(result.areas, @areas)
+
+  Site { meter: Meter.new(@agreement.formula), bands: @agreement.bands, areas: @areas }
 }
 
 // Each of the case's figures is the sum of the workers' own.

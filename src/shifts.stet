@@ -45,16 +45,8 @@ pub data ShiftCorrection {
 pub type MissingLevel = unknown_area(Text) | no_reading(Text)
 
 pub fn Site.correct_shift(self, shift: Shift) -> ShiftCorrection {
-  claim succeeds == every area, _ in shift.minutes { @reading_for(area, shift.date) is not none }
-
-  // The dose is from all of the shift's time, at the levels that apply to its day.
-  claim if succeeds { @are_stays_of(shift, result.stays) }
-  claim if succeeds { result.is_measured_by(@meter) }
-  claim if succeeds { result.band == band_for(@bands, result.dose) }
-  claim if succeeds { result.settles(shift) }
-  claim if succeeds { result.sets_apart_what_was_due(shift, @bands) }
-  claim if succeeds { result.is_accounted_for() }
-  claim if succeeds { result.is_shared_fairly(@meter) }
+  claim succeeds == @has_levels_for(shift)
+  claim if succeeds { result.corrects(shift, self) }
 
   stays = shift.minutes.entry_list().map(entry => @stay(entry.key, entry.value, shift.date))
   dose = @dose(stays)
@@ -79,6 +71,21 @@ pub fn Site.correct_shift(self, shift: Shift) -> ShiftCorrection {
     owed_already,
     shares,
   }
+}
+
+pub spec fn Site.has_levels_for(self, shift: Shift) -> Bool {
+  every area, _ in shift.minutes { @reading_for(area, shift.date) is not none }
+}
+
+// All that holds of a corrected shift. `backpay.correct` claims it of every shift that it returns.
+pub spec fn ShiftCorrection.corrects(self, shift: Shift, site: Site) -> Bool {
+  site.are_stays_of(shift, @stays)
+    and @is_measured_by(site.meter)
+    and @band == band_for(site.bands, @dose)
+    and @settles(shift)
+    and @sets_apart_what_was_due(shift, site.bands)
+    and @is_accounted_for()
+    and @is_shared_fairly(site.meter)
 }
 
 // Both doses are of all the shift's stays: one at the levels that apply, and one at those on file.
@@ -152,6 +159,10 @@ pub spec fn Site.has_readings_of(self, stay: Stay, day: Date) -> Bool {
     and area.reading_on(day) == stay.reading
     and area.recorded_on(day) == stay.recorded
     and stay.is_outdated == not area.is_unchanged(stay.reading.date, day)
+}
+
+pub spec fn Site.has_new_reading(self, name: Str) -> Bool {
+  @areas.get(name) is some(area) and area.new.size > 0
 }
 
 pub spec fn Site.reading_for(self, name: Str, day: Date) -> Reading? {

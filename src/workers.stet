@@ -44,20 +44,13 @@ pub fn correct_worker(
   name: Str,
   worker: Worker,
 ) -> WorkerCorrection {
-  claim if succeeds { result.name == name and result.settles(worker) }
-  claim if succeeds { result.totals_its_shifts() }
-  claim if succeeds { add_up_to(result.owed, result.owed_already, result.shares) }
+  claim succeeds == worker.can_be_corrected(site)
   claim if succeeds {
-    every i, shift in worker.shifts { result.shifts[i] == site.correct_shift(shift) }
+    result.name == name and result.corrects(worker, site, rest_day)
   }
 
-  // Only days that the new minutes complete are new, and no minute is lost between days.
   claim if succeeds {
-    (worker.rest_banked / rest_day + result.new_rest_days) * rest_day
-          + result.minutes_toward_next_rest_day
-        == worker.rest_banked + result.owed.rest_minutes
-      and 0 <= result.minutes_toward_next_rest_day < rest_day
-      and result.new_rest_days >= 0
+    every i, shift in worker.shifts { result.shifts[i] == site.correct_shift(shift) }
   }
 
   if repeated_date(worker.shifts) is some(date) {
@@ -82,6 +75,36 @@ pub fn correct_worker(
     shares: total_by_area(shifts.flat_map(shift => shift.shares)),
     shifts,
   }
+}
+
+pub spec fn Worker.can_be_corrected(self, site: Site) -> Bool {
+  are_distinct(@shifts) and every shift in @shifts { site.has_levels_for(shift) }
+}
+
+// All that holds of a corrected worker.
+pub spec fn WorkerCorrection.corrects(
+  self,
+  worker: Worker,
+  site: Site,
+  rest_day: RestDayMinutes,
+) -> Bool {
+  @settles(worker)
+    and (every i, shift in worker.shifts { @shifts[i].corrects(shift, site) })
+    and @counts_rest_days(worker, rest_day)
+    and @totals_its_shifts()
+    and add_up_to(@owed, @owed_already, @shares)
+}
+
+// Only days that the new minutes complete are new, and no minute is lost between days.
+pub spec fn WorkerCorrection.counts_rest_days(
+  self,
+  worker: Worker,
+  rest_day: RestDayMinutes,
+) -> Bool {
+  days = worker.rest_banked / rest_day + @new_rest_days
+  days * rest_day + @minutes_toward_next_rest_day == worker.rest_banked + @owed.rest_minutes
+    and 0 <= @minutes_toward_next_rest_day < rest_day
+    and @new_rest_days >= 0
 }
 
 // Rules 4 and 5: each shift is settled once and by itself, and the worker is owed the sum.
@@ -111,11 +134,14 @@ spec fn are_distinct(shifts: [Shift]) -> Bool {
 }
 
 fn repeated_date(shifts: [Shift]) -> Date? {
-  claim if result is none { are_distinct(shifts) }
+  claim (result is none) == are_distinct(shifts)
 
   var seen = Set<(Date, Text)>()
   for at, shift in shifts {
     invariant every earlier in shifts[..at] { seen.has((earlier.date, earlier.name)) }
+    invariant every key in seen {
+      shifts[..at].any(earlier => key == (earlier.date, earlier.name))
+    }
 
     if seen.has((shift.date, shift.name)) { return shift.date }
     seen.add((shift.date, shift.name))
@@ -136,4 +162,30 @@ proof fn shifts_add_up(shifts: [ShiftCorrection]) {
     == shifts.sum(shift => shift.owed.rest_minutes)
 
   if shifts.size > 0 { shifts_add_up(shifts[..shifts.size - 1]) }
+}
+
+// An area that has no new reading is as loud as was recorded, so it can't be responsible.
+pub proof fn only_remeasured_areas_are_responsible(
+  corrected: WorkerCorrection,
+  worker: Worker,
+  site: Site,
+  rest_day: RestDayMinutes,
+) {
+  require corrected.corrects(worker, site, rest_day)
+
+  claim every share in corrected.shares { site.has_new_reading(share.area) }
+
+  prove every i, shift in corrected.shifts {
+    every share in shift.shares { site.has_new_reading(share.area) }
+  } by {
+    prove shift.corrects(worker.shifts[i], site)
+    prove every stay in shift.stays { site.has_readings_of(stay, shift.date) }
+    prove every stay in shift.stays {
+      if stay.was_louder() { site.has_new_reading(stay.area) }
+    }
+  }
+
+  prove every share in corrected.shifts.flat_map(shift => shift.shares) {
+    site.has_new_reading(share.area)
+  }
 }
