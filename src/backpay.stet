@@ -2,10 +2,10 @@
 // Case, and pass it to `correct`. It reads and writes nothing.
 import json { Json }
 import time { Date }
-import ./bands { Bands, Owed, band_for, total }
+import ./bands { Bands, Owed, a_higher_dose_never_earns_less, band_for, total }
 import ./dose { Formula, Meter }
 import ./shares { Share, add_up_to, is_total_by_area, total_by_area }
-import ./shifts { Site }
+import ./shifts { Move, Shift, Site, a_louder_shift_has_no_less_dose }
 import ./surveys { Area, Reach, Reading }
 import ./workers {
   RestDayMinutes, Worker, WorkerCorrection, correct_worker, only_remeasured_areas_are_responsible,
@@ -168,6 +168,47 @@ fn outdated_readings(workers: [WorkerCorrection]) -> List<OutdatedReading> {
   }
 
   found.values().sorted_by(outdated => (outdated.area[..], outdated.first_shift))
+}
+
+// Where a shift is in a case, and so in its correction too.
+pub spec data Position { worker: Size, shift: Size }
+
+pub spec fn Case.shift_at(self, position: Position) -> Shift? {
+  (try @workers.entry_list().get(position.worker)).value.shifts.get(position.shift)
+}
+
+// Rule 2, for what's returned: more time in a louder area never lowers a shift's dose, nor what it
+// earns. The two shifts may be in one case, or in two that differ only in their workers.
+pub proof fn more_time_in_a_louder_area(
+  first: Case,
+  second: Case,
+  at: Position,
+  other: Position,
+  move: Move,
+) {
+  require first.agreement == second.agreement, identical(first.areas, second.areas)
+  require first.shift_at(at) is some(before)
+    and second.shift_at(other) is some(after)
+    and after.is_after(move, before)
+    and first.site().is_toward_noise(move, before.date)
+
+  claim if correct(first) returns one and correct(second) returns two {
+    was = one.workers[at.worker].shifts[at.shift]
+    now = two.workers[other.worker].shifts[other.shift]
+    was.dose <= now.dose
+      and was.band.allowance <= now.band.allowance
+      and was.band.rest_minutes <= now.band.rest_minutes
+  }
+
+  before = first.shift_at(at) else return
+  after = second.shift_at(other) else return
+  if correct(first) returns one and correct(second) returns two {
+    was = one.workers[at.worker].shifts[at.shift]
+    now = two.workers[other.worker].shifts[other.shift]
+    prove identical(first.site(), second.site())
+    a_louder_shift_has_no_less_dose(first.site(), before, after, move, was, now)
+    a_higher_dose_never_earns_less(first.agreement.bands, was.dose, now.dose)
+  }
 }
 
 proof fn workers_add_up(workers: [WorkerCorrection]) {

@@ -1,4 +1,6 @@
 // Rebuilds one shift's exposure, and works out what it's still owed.
+part proofs/shifts
+
 import time { Date }
 import ./bands { Allowance, Band, Bands, Owed, band_for }
 import ./dose { Dose, Exposure, Meter, Minutes, dose_rises_with_energy }
@@ -222,4 +224,55 @@ fn Site.causes(self, stays: [Stay]) -> List<Cause> {
   prove if recorded_energy < energy { causes.any(cause => cause.added_dose > 0) }
   proof dose_rises_with_energy(@meter, energy, recorded_energy)
   causes
+}
+
+// Some of a shift's minutes, spent in another area instead.
+pub spec data Move { from: Text, to: Text, minutes: Minutes }
+
+pub spec fn Move.change_in(self, area: Str) -> Int {
+  (if area == @to { @minutes } else { 0 }) - (if area == @from { @minutes } else { 0 })
+}
+
+pub spec fn Site.is_toward_noise(self, move: Move, day: Date) -> Bool {
+  @reading_for(move.from, day) is some(quiet)
+    and @reading_for(move.to, day) is some(loud)
+    and quiet.level <= loud.level
+}
+
+pub spec fn Shift.minutes_in(self, area: Str) -> Int { @minutes.get(area) else 0 }
+
+// True if this is the `other` shift after a move. It may have more time anywhere too.
+pub spec fn Shift.is_after(self, move: Move, other: Shift) -> Bool {
+  @date == other.date and every area: Text {
+    @minutes_in(area) >= other.minutes_in(area) + move.change_in(area)
+  }
+}
+
+// Rule 2, for two corrected shifts.
+pub proof fn a_louder_shift_has_no_less_dose(
+  site: Site,
+  before: Shift,
+  after: Shift,
+  move: Move,
+  was: ShiftCorrection,
+  now: ShiftCorrection,
+) {
+  require was.corrects(before, site), now.corrects(after, site)
+  require after.is_after(move, before), site.is_toward_noise(move, before.date)
+
+  claim was.dose <= now.dose
+
+  prove every area: Text {
+    time_in(was.stays, area) + move.change_in(area) <= time_in(now.stays, area)
+  } by {
+    stays_have_the_shifts_time(site, before, was.stays, area)
+    stays_have_the_shifts_time(site, after, now.stays, area)
+  }
+
+  a_louder_move_adds_energy(site, before.date, was.stays, now.stays, move)
+  dose_rises_with_energy(
+    site.meter,
+    was.stays.sum(stay => stay.energy(site.meter)),
+    now.stays.sum(stay => stay.energy(site.meter)),
+  )
 }
