@@ -31,6 +31,9 @@ type Weights = List<i128> where it.size == level_count and it[0] > 0 and it.is_s
 
 // A formula, made ready to measure many shifts.
 pub type Meter { pub readonly formula: Formula, weights: Weights }
+  claim every tenths in @formula.exchange_rate.units..level_count {
+    @weights[tenths] == 2 * @weights[tenths - @formula.exchange_rate.units]
+  }
 
 pub fn Meter.new(formula: Formula) -> Meter {
   claim result.formula == formula
@@ -107,6 +110,26 @@ pub fn Meter.added_dose(self, exposure: Exposure, former: Level?) -> Dose {
 pub spec fn Meter.added_units(self, level: Level, minutes: Minutes, former: Level?) -> Int {
   before = if former is some(former_level) { @energy(former_level, minutes) } else { 0 }
   (max(@energy(level, minutes) - before, 0) * 10_000).ceil_div(@full_energy())
+}
+
+// The other claims take a meter's weights as they find them. These three tie them to its formula.
+pub proof fn the_criterion_is_a_full_dose(meter: Meter) {
+  spec formula = meter.formula
+
+  require formula.threshold <= formula.criterion_level
+
+  claim meter.dose_units(meter.energy(formula.criterion_level, formula.criterion_minutes)) == 10_000
+}
+
+pub proof fn each_exchange_rate_doubles(meter: Meter, quiet: Level, loud: Level, minutes: Minutes) {
+  require meter.formula.threshold <= quiet
+  require loud.units == quiet.units + meter.formula.exchange_rate.units
+
+  claim meter.energy(loud, minutes) == 2 * meter.energy(quiet, minutes)
+}
+
+pub proof fn time_counts_from_the_threshold(meter: Meter, level: Level, minutes: Minutes) {
+  claim (meter.energy(level, minutes) == 0) == (minutes == 0 or level < meter.formula.threshold)
 }
 
 // Rule 2: moving minutes from one area to a louder one never lowers the dose.

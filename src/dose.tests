@@ -38,6 +38,16 @@ test "every exchange rate gives a meter that measures the loudest possible day" 
   expect (F64(dose_of(formula, [(160, 1440)])) / expected - 1.0).abs() < 1e-10
 }
 
+// The weights depend on the exchange rate alone, so these are all that a meter can have.
+test "every weight of every exchange rate agrees with the formula in floats" {
+  step = each(30..=100)
+  meter = Meter.new(Formula { ..three_db, exchange_rate: Level.units(step) })
+  for tenths, weight in meter.weights {
+    doublings = (F64(weight) / F64(meter.weights[0])).ln() / F64(2).ln()
+    expect (doublings - F64(tenths) / F64(step)).abs() < 1e-12
+  }
+}
+
 test "a dose agrees with the formula in floats" (formula: Formula, exposures: [Exposure; 3]) {
   var expected = 0.0
   for exposure in exposures {
