@@ -72,6 +72,9 @@ pub fn correct(case: Case) -> Correction {
     }
   }
 
+  // Each new reading is listed, with just the days that it reaches back to.
+  claim if succeeds { are_new_readings_of(result.new_readings, case.areas) }
+
   // Rule 3, for what's returned: each shift has the agreement's band for its dose.
   claim if succeeds {
     every worker in result.workers {
@@ -137,14 +140,44 @@ pub spec fn Correction.totals_its_workers(self) -> Bool {
 }
 
 fn new_readings(areas: Map<Text, Area>) -> List<NewReading> {
+  claim are_new_readings_of(result, areas)
+
   var readings = List<NewReading>()
   for name, area in areas {
-    for reading in area.new.sorted_by(reading => reading.date) {
-      readings.push(NewReading { area: name, reading, reach: area.reach(reading) })
-    }
+    invariant every new in readings { new.is_true_of(areas) }
+    invariant every key, value in areas { _rest.has(key) or lists_all_of(readings, key, value) }
+
+    readings.append(new_readings_in(name, area))
   }
 
   readings
+}
+
+fn new_readings_in(name: Str, area: Area) -> List<NewReading> {
+  claim lists_all_of(result, name, area)
+  claim every new in result {
+    new.area == name and area.new.has(new.reading) and new.reach == area.reach(new.reading)
+  }
+
+  by_date = area.new.sorted_by(reading => reading.date)
+  by_date.map(reading => NewReading { area: name, reading, reach: area.reach(reading) })
+}
+
+pub spec fn are_new_readings_of(listed: [NewReading], areas: Map<Text, Area>) -> Bool {
+  (every new in listed { new.is_true_of(areas) })
+    and every name, area in areas { lists_all_of(listed, name, area) }
+}
+
+spec fn lists_all_of(listed: [NewReading], name: Str, area: Area) -> Bool {
+  every reading in area.new {
+    listed.any(new => new.area == name and new.reading == reading)
+  }
+}
+
+pub spec fn NewReading.is_true_of(self, areas: Map<Text, Area>) -> Bool {
+  areas.get(@area) is some(area) and area.new.has(@reading) and every day: Date {
+    if day <= @reading.date { @reach.includes(day) == area.reaches_back(@reading, day) }
+  }
 }
 
 fn outdated_readings(workers: [WorkerCorrection]) -> List<OutdatedReading> {

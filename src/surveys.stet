@@ -52,6 +52,10 @@ pub fn Area.reach(self, reading: Reading) -> Reach {
     }
   }
 
+  // What's said to stop the reading did happen.
+  claim if result is :machine_change(change) { @machine_changes.has(change) }
+  claim if result is :earlier_reading(day) { @new.any(earlier => earlier.date == day) }
+
   last_change = @machine_changes.filter(change => change <= reading.date).max_by(change => change)
   previous = latest(@new.filter(other => other.date < reading.date), reading.date)
   if previous is some(earlier) {
