@@ -1,9 +1,10 @@
 // Compares the library with a plain model, which walks the calendar a day at a time. The world is
 // small, so that dates often tie, and its levels are 3 dB apart, so that its doses are exact.
+import time { Date }
 import ./backpay { Agreement, Case, correct }
-import ./bands { Allowance }
+import ./bands { Allowance, Owed }
 import ./dose { Minutes }
-import ./samples { area, reading, shift, three_bands, three_db }
+import ./samples { area, march, reading, shift, three_bands, three_db }
 import ./shifts { Shift }
 import ./surveys { Level, Reading }
 import ./workers { Refusal, Worker }
@@ -53,6 +54,38 @@ fn Diary.loudness(self, day: Int) -> Loudness? {
   none
 }
 
+fn Diary.on_file(self, day: Int) -> Loudness? {
+  for earlier in reverse 0..=day {
+    if @recorded(earlier) is some(last) { return last }
+  }
+
+  none
+}
+
+// The day of the reading that's used for `day`, if the machinery has changed since.
+fn Diary.outdated_reading(self, day: Int) -> Int? {
+  for later in day..day_count {
+    if later > day and @days[later].has_change { break }
+    if @days[later].new is not none { return none }
+  }
+
+  var has_changed = false
+  for earlier in reverse 0..=day {
+    if (@days[earlier].new else @recorded(earlier)) is not none {
+      return if has_changed { earlier } else { none }
+    }
+
+    if @days[earlier].has_change { has_changed = true }
+  }
+
+  none
+}
+
+// The cents and minutes of rest that a shift earns.
+fn earned(noise: Int) -> (Int, Int) {
+  if noise >= 64 { (1200, 60) } else if noise >= 32 { (500, 20) } else { (0, 0) }
+}
+
 // The cents and minutes of rest that are owed, or none if a shift has no level.
 fn World.owed(self) -> (Int, Int)? {
   var cents = 0, rest = 0
@@ -60,19 +93,42 @@ fn World.owed(self) -> (Int, Int)? {
     worked = entry else continue
     var noise = 0  // Eight hours at 85 dB make 32.
     for at, diary in @diaries { noise += worked.hours[at] * (try diary.loudness(day)).weight }
-    (due, rest_due) = if noise >= 64 {
-      (1200, 60)
-    } else if noise >= 32 {
-      (500, 20)
-    } else {
-      (0, 0)
-    }
-
+    (due, rest_due) = earned(noise)
     if due > worked.paid.cents { cents += due - worked.paid.cents }
     if rest_due > worked.paid.rest { rest += rest_due - worked.paid.rest }
   }
 
   (cents, rest)
+}
+
+// The cents and minutes of rest that each area is responsible for.
+fn World.blame(self) -> [(Int, Int); 2]? {
+  var blame = [(0, 0), (0, 0)]
+  for day, entry in @rota {
+    worked = entry else continue
+    var noise = 0, noise_on_file = 0, added = [0, 0]
+    for at, diary in @diaries {
+      now = worked.hours[at] * (try diary.loudness(day)).weight
+      before = worked.hours[at] * (diary.on_file(day)?.weight else 0)
+      noise += now
+      noise_on_file += before
+      if now > before { added[at] = ((now - before) * 10_000).ceil_div(32) }
+    }
+
+    cents = max(earned(noise).0 - max(earned(noise_on_file).0, worked.paid.cents), 0)
+    rest = max(earned(noise).1 - max(earned(noise_on_file).1, worked.paid.rest), 0)
+    first = (first_share(cents, added), first_share(rest, added))
+    blame[0] = (blame[0].0 + first.0, blame[0].1 + first.1)
+    blame[1] = (blame[1].0 + cents - first.0, blame[1].1 + rest - first.1)
+  }
+
+  blame
+}
+
+// Between two areas, the largest remainder means rounding the first's share, with a half going up.
+fn first_share(amount: Int, added: [Int; 2]) -> Int {
+  if amount == 0 { return 0 }
+  (2 * amount * added[0] + added.sum()) / (2 * added.sum())
 }
 
 fn World.case(self) -> Case {
@@ -119,6 +175,40 @@ test "the library agrees with the model" (world: World) {
   expect correction.shares.sum(share => share.owed.rest_minutes)
       + correction.owed_already.rest_minutes
     == rest
+}
+
+test "each area is responsible for what the model says" (world: World) {
+  blame = world.blame() else return
+  shares = correct(world.case()).shares
+  for at, name in names {
+    owed = shares.first_where(share => share.area == name)?.owed else Owed {}
+    expect (owed.pay.units, owed.rest_minutes) == blame[at]
+  }
+
+  expect shares
+    .map(share => (-share.owed.pay.units, -share.owed.rest_minutes, share.area))
+    .is_sorted()
+}
+
+test "the readings that are reported as outdated are the model's" (world: World) {
+  if world.owed() is none { return }
+  var expected = List<(Text, Date, Date, Date)>()
+  for at, diary in world.diaries {
+    for measured in 0..day_count {
+      used = List
+        .filled_by(day_count, day => day)
+        .filter(day => world.rota[day] is not none and diary.outdated_reading(day) == measured)
+      if used.first() is some(first) and used.last() is some(last) {
+        expected.push((names[at], march(measured + 1), march(first + 1), march(last + 1)))
+      }
+    }
+  }
+
+  var case = world.case()
+  if each(false, true) { case.workers["Ann"].shifts.reverse() }
+  reported = correct(case).outdated_readings
+  expect reported.map(use => (use.area, use.reading.date, use.first_shift, use.last_shift))
+    == expected
 }
 
 test "once a correction has been paid, a second one finds nothing" (world: World) {
