@@ -28,6 +28,7 @@ test "the example's correction is printed as JSON" with scenarios {
     run = run_command("--json factory.json")
     expect run == run_command("--json", input: example)
     correction = json.decode_strict<Correction>(run.stdout)
+    expect correction == backpay.correct(json.decode_strict<Case>(example))
     expect correction.workers.map(worker => worker.owed.pay) == [24, 9]
     expect correction.workers.map(worker => worker.new_rest_days) == [1, 0]
   })
@@ -43,6 +44,8 @@ fn expect_refusal(right: Str, wrong: Str, message: Str) {
 test "a case with a mistake is refused, and nothing is printed" with scenarios {
   with_tool(() => {
     expect_refusal(`"level": 88`, `"level": 188`, "must be 0 to 160")
+    expect_refusal(`"level": 88`, `"level": 88.04`, "digits after the point")
+    expect_refusal(`89.5 }`, `89.5 }, { "date": "2026-11-17", "level": 87 }`, "on the same date")
     expect_refusal(`"threshold"`, `"treshold"`, "treshold isn't allowed here")
     expect_refusal(`"allowance": 12.00`, `"allowance": 4`, "never fall in allowance")
     expect_refusal(`"Bo"`, `"Ann"`, "appears twice")

@@ -1,8 +1,10 @@
 #!/usr/bin/env python3
-# Runs a large factory through the built program, and checks every worker against a calculation in
-# floats. An argument sets the number of workers, each of whom has five years of shifts.
+# Runs a large factory through the built program, and checks every worker, area and total against a
+# calculation in floats. An argument sets the number of workers, who each have five years of shifts.
+import collections
 import datetime
 import json
+import math
 import os
 import random
 import subprocess
@@ -11,6 +13,7 @@ import sys
 WORKERS = int(sys.argv[1]) if len(sys.argv) > 1 else 200
 DAYS = [str(datetime.date(2021, 1, 1) + datetime.timedelta(n)) for n in range(5 * 365)]
 BANDS = [(0, 0, 0), (50, 2, 0), (100, 5, 20), (200, 12, 60)]  # Dose, allowance and rest.
+ALREADY_DUE = "(due on the recorded levels)"
 rng = random.Random(1)
 
 
@@ -35,25 +38,66 @@ def levels_by_day(area):
     return levels
 
 
+def recorded_by_day(area):
+    return levels_by_day({**area, "new": []})
+
+
 def random_shift(day):
     _, paid, rest = rng.choice(BANDS)
     minutes = {name: rng.randrange(241) for name in rng.sample(names, 3)}
     return {"date": day, "minutes": minutes, "paid": paid, "rest_credited": rest}
 
 
-def expected(worker):
-    pay = rest = 0
+def doses_by_area(shift, levels):
+    def dose(level, minutes):
+        return 100 * minutes / 480 * 2 ** ((level - 90) / 5) if level >= 80 else 0
+
+    day = shift["date"]
+    return [dose(levels[name][day], minutes) for name, minutes in shift["minutes"].items()]
+
+
+# The cents and the minutes of rest that a shift with these doses still lacks.
+def shortfall(shift, doses):
+    # Rounding puts a dose that's exactly on a band's edge back there.
+    dose = round(sum(doses), 9)
+    _, allowance, rest = [band for band in BANDS if band[0] <= dose][-1]
+    return max(allowance - shift["paid"], 0) * 100, max(rest - shift["rest_credited"], 0)
+
+
+def split(amount, weights):
+    whole = sum(weights)
+    parts = [amount * weight // whole for weight in weights]
+    by_remainder = sorted(range(len(weights)), key=lambda at: -(amount * weights[at] % whole))
+    for at in by_remainder[: amount - sum(parts)]:
+        parts[at] += 1
+    return parts
+
+
+# Returns a worker's cents, minutes of rest and rest days, and adds the first two to `by_area`.
+def correct(worker, by_area):
+    total = [0, 0]
     for shift in worker["shifts"]:
-        dose = sum(
-            100 * minutes / 480 * 2 ** ((levels[name][shift["date"]] - 90) / 5)
-            for name, minutes in shift["minutes"].items()
-            if levels[name][shift["date"]] >= 80
-        )
-        # Rounding puts a dose that's exactly on a band's edge back there.
-        _, allowance, rest_due = [band for band in BANDS if band[0] <= round(dose, 9)][-1]
-        pay += max(allowance - shift["paid"], 0)
-        rest += max(rest_due - shift["rest_credited"], 0)
-    return [f"{pay}.00", str(rest), str(rest // 480)]
+        now, before = doses_by_area(shift, levels), doses_by_area(shift, recorded_levels)
+        for column, (owed, due) in enumerate(zip(shortfall(shift, now), shortfall(shift, before))):
+            total[column] += owed
+            by_area[ALREADY_DUE][column] += min(owed, due)
+            if owed > due:
+                added = [math.ceil(round((a - b) * 100, 7)) for a, b in zip(now, before)]
+                louder = {name: dose for name, dose in zip(shift["minutes"], added) if dose > 0}
+                for name, part in zip(louder, split(owed - due, list(louder.values()))):
+                    by_area[name][column] += part
+    return total + [total[1] // 480]
+
+
+def row(label, cents, *counts):
+    return label.split() + [f"{cents // 100}.{cents % 100:02}"] + [str(count) for count in counts]
+
+
+def expect_section(title, expected):
+    lines = report.split(f"\n{title}\n")[1].split("\n\n")[0].splitlines()[1:]
+    assert len(lines) == len(expected), f"{title}: expected {len(expected)} rows, got {len(lines)}"
+    for line, words in zip(lines, expected):
+        assert line.split() == words, f"{title}: expected {words}, but got {line}"
 
 
 names = [f"area-{n}" for n in range(60)]
@@ -66,6 +110,7 @@ areas = {
     for name in names
 }
 levels = {name: levels_by_day(area) for name, area in areas.items()}
+recorded_levels = {name: recorded_by_day(area) for name, area in areas.items()}
 workers = {
     f"worker-{n}": {"shifts": [random_shift(day) for day in rng.sample(DAYS, 1250)]}
     for n in range(WORKERS)
@@ -82,7 +127,12 @@ with open("large.json", "w") as file:
     file.write(json.dumps({"agreement": agreement, "areas": areas, "workers": workers}))
 
 report = subprocess.check_output([os.environ["PROGRAM"], "large.json"], text=True)
-rows = [line.split() for line in report.splitlines() if line.startswith("worker-")]
-assert len(rows) == WORKERS, f"expected {WORKERS} workers, but got {len(rows)}"
-for row, (name, worker) in zip(rows, workers.items()):
-    assert row == [name] + expected(worker), f"expected {expected(worker)}, but got {row}"
+by_area = collections.defaultdict(lambda: [0, 0])
+by_worker = {name: correct(worker, by_area) for name, worker in workers.items()}
+by_worker["Total"] = [sum(column) for column in zip(*by_worker.values())]
+expect_section("Owed", [row(name, *figures) for name, figures in by_worker.items()])
+
+already_due = row(ALREADY_DUE, *by_area.pop(ALREADY_DUE))
+largest_first = sorted(sorted(by_area), key=by_area.get, reverse=True)
+area_rows = [row(name, *by_area[name]) for name in largest_first]
+expect_section("Areas responsible", area_rows + [already_due])

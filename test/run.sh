@@ -29,5 +29,14 @@ expect_text err 'no area called "roof"'
 expect_exit 2 "$PROGRAM" missing
 expect_text err 'no such file or folder'
 
+expect_exit 2 "$PROGRAM" --shift-list case.json
+expect_text err 'unknown option'
+
+# Not every system has a device that's always full.
+if [ -c /dev/full ]; then
+  expect_exit 3 sh -c '"$PROGRAM" case.json > /dev/full'
+  expect_text err 'the output is incomplete'
+fi
+
 expect_exit 0 "$PROGRAM" --help
 expect_text out usage
