@@ -60,7 +60,12 @@ fn Meter.weight(self, level: Level) -> i128 {
 }
 
 // What some minutes at a level count for. A dose is in proportion to the sum of these.
-pub spec fn Meter.energy(self, level: Level, minutes: Int) -> Int { @weight(level) * minutes }
+pub spec fn Meter.energy(self, level: Level, minutes: Int) -> Int { @exact_weight(level) * minutes }
+
+// This and `full_energy` repeat the code on purpose, so that a slip there can't change the claims.
+spec fn Meter.exact_weight(self, level: Level) -> Int {
+  if @formula.threshold <= level { @weights[level.units] } else { 0 }
+}
 
 // The dose that this much energy makes, in hundredths of a percent.
 pub spec fn Meter.dose_units(self, energy: Int) -> Int { energy * 10_000 / @full_energy() }
@@ -198,7 +203,7 @@ proof fn energy_rises(meter: Meter, before: [Exposure], after: [Exposure]) {
 proof fn louder_weighs_more(meter: Meter, quiet: Level, loud: Level) {
   require quiet <= loud
 
-  claim 0 <= meter.weight(quiet) <= meter.weight(loud)
+  claim 0 <= meter.exact_weight(quiet) <= meter.exact_weight(loud)
 }
 
 pub proof fn dose_rises_with_energy(meter: Meter, less: Int, more: Int) {
