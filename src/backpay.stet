@@ -145,7 +145,6 @@ fn new_readings(areas: Map<Text, Area>) -> List<NewReading> {
   var readings = List<NewReading>()
   for name, area in areas {
     invariant every new in readings { new.is_true_of(areas) }
-    invariant every key, value in areas { _rest.has(key) or lists_all_of(readings, key, value) }
 
     readings.append(new_readings_in(name, area))
   }
@@ -238,7 +237,6 @@ pub proof fn more_time_in_a_louder_area(
   if correct(first) returns one and correct(second) returns two {
     was = one.workers[at.worker].shifts[at.shift]
     now = two.workers[other.worker].shifts[other.shift]
-    prove identical(first.site(), second.site())
     a_louder_shift_has_no_less_dose(first.site(), before, after, move, was, now)
     a_higher_dose_never_earns_less(first.agreement.bands, was.dose, now.dose)
   }

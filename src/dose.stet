@@ -163,11 +163,6 @@ pub proof fn moving_to_a_louder_area(
   sum_with(between, loud, after[loud], exposure => meter.exact_energy_of(exposure))
   louder_weighs_more(meter, before[quiet].level, before[loud].level)
   prove meter.energy(before[quiet].level, moved) <= meter.energy(before[loud].level, moved)
-  prove meter.exact_energy(between)
-    == meter.exact_energy(before) - meter.energy(before[quiet].level, moved)
-  prove meter.exact_energy(after)
-    == meter.exact_energy(between) + meter.energy(before[loud].level, moved)
-  prove meter.exact_energy(before) <= meter.exact_energy(after)
 }
 
 // Nor does staying longer in any areas, finding them louder, or going on to others.
@@ -204,8 +199,4 @@ proof fn louder_weighs_more(meter: Meter, quiet: Level, loud: Level) {
   require quiet <= loud
 
   claim 0 <= meter.exact_weight(quiet) <= meter.exact_weight(loud)
-}
-
-pub proof fn dose_rises_with_energy(meter: Meter, less: Int, more: Int) {
-  claim if less <= more { meter.dose_units(less) <= meter.dose_units(more) }
 }

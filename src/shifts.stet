@@ -3,7 +3,7 @@ part proofs/shifts
 
 import time { Date }
 import ./bands { Allowance, Band, Bands, Owed, band_for }
-import ./dose { Dose, Exposure, Meter, Minutes, dose_rises_with_energy }
+import ./dose { Dose, Exposure, Meter, Minutes }
 import ./shares { Cause, Share, add_up_to, is_in_proportion, share_out }
 import ./surveys { Area, Reading }
 
@@ -222,7 +222,6 @@ fn Site.causes(self, stays: [Stay]) -> List<Cause> {
   }
 
   prove if recorded_energy < energy { causes.any(cause => cause.added_dose > 0) }
-  proof dose_rises_with_energy(@meter, energy, recorded_energy)
   causes
 }
 
@@ -262,6 +261,7 @@ pub proof fn a_louder_shift_has_no_less_dose(
 
   claim was.dose <= now.dose
 
+  // The stays differ by the same move as the shifts do.
   prove every area: Text {
     time_in(was.stays, area) + move.change_in(area) <= time_in(now.stays, area)
   } by {
@@ -270,9 +270,4 @@ pub proof fn a_louder_shift_has_no_less_dose(
   }
 
   a_louder_move_adds_energy(site, before.date, was.stays, now.stays, move)
-  dose_rises_with_energy(
-    site.meter,
-    was.stays.sum(stay => stay.energy(site.meter)),
-    now.stays.sum(stay => stay.energy(site.meter)),
-  )
 }

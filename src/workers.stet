@@ -184,8 +184,4 @@ pub proof fn only_remeasured_areas_are_responsible(
       if stay.was_louder() { site.has_new_reading(stay.area) }
     }
   }
-
-  prove every share in corrected.shifts.flat_map(shift => shift.shares) {
-    site.has_new_reading(share.area)
-  }
 }

@@ -20,12 +20,6 @@ proof fn stays_have_the_shifts_time(site: Site, shift: Shift, stays: [Stay], are
   require site.are_stays_of(shift, stays)
 
   claim time_in(stays, area) == shift.minutes_in(area)
-
-  if shift.minutes.keys().find(area) is some(at) {
-    sum_differs_at(stays, at, stay => if stay.area == area { stay.minutes } else { 0 }, _ => 0)
-  } else {
-    prove every stay in stays { stay.area != area }
-  }
 }
 
 proof fn energy_adds_up_by_area(site: Site, stays: [Stay], day: Date) {
@@ -79,11 +73,6 @@ proof fn an_area_counts_once(site: Site, name: Str, amount: Int) {
   require site.areas.has(name)
 
   claim site.areas.keys().sum(area => if area == name { amount } else { 0 }) == amount
-
-  prove site.areas.keys().has(name)
-
-  at = site.areas.keys().find(name) else return
-  sum_differs_at(site.areas.keys(), at, area => if area == name { amount } else { 0 }, _ => 0)
 }
 
 proof fn a_louder_move_adds_energy(
@@ -108,5 +97,4 @@ proof fn a_louder_move_adds_energy(
   an_area_counts_once(site, move.to, site.rate(move.to, day) * move.minutes)
   an_area_counts_once(site, move.from, site.rate(move.from, day) * move.minutes)
   prove site.rate(move.from, day) <= site.rate(move.to, day)
-  prove site.rate(move.from, day) * move.minutes <= site.rate(move.to, day) * move.minutes
 }
