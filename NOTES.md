@@ -1,13 +1,14 @@
 # Notes
 
 ## Open questions
-SPEC.md is a short brief, so these were decided without the owner. Each one can change what is paid.
+SPEC.md is a short brief, so these were decided without the owner. Each one can change what is paid, or which area is blamed.
 
 - **Does an old survey stop a new reading from reaching back?** Here it doesn't, since the old levels are what was found to be wrong. Only a machine change or an earlier new reading stops it. With neither, it covers every shift given, however old.
 - **What level applies when nobody measured the machinery of the day?** Here the area's last reading stays in force, old or new, and the result names the area and the dates. If there's no earlier reading either, the case is refused.
 - **Does a quieter new reading reach back too?** Here it does. It can offset a louder area in the same shift, but it never takes anything back.
 - **How are rest days earned?** Here each band credits minutes of rest for a shift, and the agreement says how many minutes make a day.
 - **Is a shift that was underpaid even on the old levels made up?** Here it is, but that part is reported separately, and no area is blamed for it.
+- **Is an area "found louder" on a day for which it had no recorded level?** Here it is, and it counts as having added all of its dose. So an area can be blamed for a shift before its first record, even if the new reading is quieter than that record.
 - **Did the agreement's rates change over the years?** Here one formula and one set of bands cover a whole case. Run a case for each period if they did.
 
 ## Rules that must always hold
@@ -26,6 +27,7 @@ SPEC.md is a short brief, so these were decided without the owner. Each one can 
 - Bands that pay less, or give less rest, for a higher dose are refused.
 - Pay and rest are made up separately, so too much of one never cancels too little of the other.
 - A shift's back pay and rest are shared among the louder areas in proportion to the dose that each added, rounded up to 0.01%. An odd cent or minute goes to the largest remainder, and on a tie to the area listed first.
-- An area with no recorded level for the day counts as having added all of its dose.
+- Every area that a shift lists needs a level for the day, even with 0 minutes there.
+- Dates aren't compared with today's, so a new reading dated in the future reaches back like any other.
 - One bad shift refuses the whole case, so a partial total is never mistaken for the full one. An unknown JSON field or a repeated name does too.
 - Names are matched exactly, including case and spaces.

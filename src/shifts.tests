@@ -31,7 +31,7 @@ test "a shift with no time in any area earns the lowest band" {
 
 test "a shift with no level for one of its areas is refused" {
   expect correct(shift(10, [("press", 240), ("Press", 240)])) fails :unknown_area("Press")
-  expect correct(shift(9, [("paint", 480)])) fails :no_reading("paint")
+  expect correct(shift(9, [("paint", each(0, 480))])) fails :no_reading("paint")
 }
 
 test "back pay is shared by the dose that each louder area added" {
@@ -57,6 +57,13 @@ test "a shift that turns out quieter is only made up to its new band" {
 
 test "an area with no recorded level added all of its dose" {
   expect correct(shift(10, [("paint", 480)])).shares == [share("paint", 5, 20)]
+}
+
+test "before an area's first record, it's responsible even if it was found quieter than that" {
+  areas: Map<Text, Area> = Map.of_pairs([("saw", area([reading(10, 95)], [reading(20, 85)], []))])
+  site = Site { meter: Meter.new(three_db), bands: three_bands, areas }
+  expect site.correct_shift(shift(9, [("saw", 480)])).shares == [share("saw", 5, 20)]
+  expect site.correct_shift(shift(10, [("saw", 480)])).shares.is_empty()
 }
 
 test "a rise of under 0.01% that tips a shift into a band is responsible for it" {
