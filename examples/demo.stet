@@ -1,11 +1,11 @@
 // Calls the library for one shift in a press shop that was found 6 dB louder than recorded.
 import time { Date }
-import /src/backpay { Agreement, Case, correct }
-import /src/bands { Band }
-import /src/dose { Formula }
-import /src/shifts { Shift }
-import /src/surveys { Area, Reading }
-import /src/workers { Worker }
+import backpay { Agreement, Case, correct }
+import backpay/bands { Band }
+import backpay/dose { Formula }
+import backpay/shifts { Shift }
+import backpay/surveys { Area, Reading }
+import backpay/workers { Worker }
 
 fn date(text: Str) -> Date { Date.read(text) else panic("{text} isn't a date") }
 

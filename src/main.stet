@@ -5,7 +5,7 @@ import cli
 import io
 import json
 import system
-import ./backpay { Case, Correction }
+import backpay { Case, Correction }
 import ./report
 
 // Works out the noise allowances and rest days that are owed after a new survey.

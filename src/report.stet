@@ -1,8 +1,8 @@
 // Lays out a correction as tables for people to read.
 import unicode { Align, format_table }
-import ./backpay { Correction }
-import ./bands { Owed }
-import ./surveys { Reach }
+import backpay { Correction }
+import backpay/bands { Owed }
+import backpay/surveys { Reach }
 
 pub fn summary(correction: Correction) -> Text {
   var sections: List<Text> = [new_readings(correction), workers(correction), areas(correction)]
