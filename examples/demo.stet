@@ -1,6 +1,6 @@
 // Calls the library for one shift in a press shop that was found 6 dB louder than recorded.
-import time { Date }
 import backpay { Agreement, Case, correct }
+import time { Date }
 import backpay/bands { Band }
 import backpay/dose { Formula }
 import backpay/shifts { Shift }

@@ -9,6 +9,7 @@ import os
 import random
 import subprocess
 import sys
+import tempfile
 
 WORKERS = int(sys.argv[1]) if len(sys.argv) > 1 else 200
 DAYS = [str(datetime.date(2021, 1, 1) + datetime.timedelta(n)) for n in range(5 * 365)]
@@ -123,10 +124,11 @@ agreement = {
     ],
     "rest_day_minutes": 480,
 }
-with open("large.json", "w") as file:
+with tempfile.NamedTemporaryFile("w") as file:
     file.write(json.dumps({"agreement": agreement, "areas": areas, "workers": workers}))
+    file.flush()
+    report = subprocess.check_output([os.environ["PROGRAM"], file.name], text=True)
 
-report = subprocess.check_output([os.environ["PROGRAM"], "large.json"], text=True)
 by_area = collections.defaultdict(lambda: [0, 0])
 by_worker = {name: correct(worker, by_area) for name, worker in workers.items()}
 by_worker["Total"] = [sum(column) for column in zip(*by_worker.values())]

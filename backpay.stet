@@ -1,5 +1,7 @@
 // Corrects workers' noise allowances after a new survey. This is the library's entry point: build a
 // Case, and pass it to `correct`. It reads and writes nothing.
+pub module
+
 import json { Json }
 import time { Date }
 import ./bands { Bands, Owed, a_higher_dose_never_earns_less, band_for, total }
@@ -8,7 +10,8 @@ import ./shares { Share, add_up_to, is_total_by_area, total_by_area }
 import ./shifts { Move, Shift, Site, a_louder_shift_has_no_less_dose }
 import ./surveys { Area, Reach, Reading }
 import ./workers {
-  RestDayMinutes, Worker, WorkerCorrection, correct_worker, only_remeasured_areas_are_responsible,
+  Refusal, RestDayMinutes, Worker, WorkerCorrection, correct_worker,
+  only_remeasured_areas_are_responsible,
 }
 
 pub data Agreement { formula: Formula, bands: Bands, rest_day_minutes: RestDayMinutes }
@@ -32,8 +35,8 @@ pub data Correction is Json {
   workers: List<WorkerCorrection>,
 }
 
-// Fails with a `workers.Refusal` for the first shift that can't be corrected.
-pub fn correct(case: Case) -> Correction {
+// Fails for the first shift that can't be corrected.
+pub fn correct(case: Case) -> Correction fails Refusal {
   claim succeeds == every _, worker in case.workers { worker.can_be_corrected(case.site()) }
 
   // Each worker's own shifts are corrected, by the case's areas and its agreement.

@@ -1,4 +1,6 @@
 // The agreement's pay bands, and what a shift is still owed in one.
+pub module
+
 import ./dose { Dose, Minutes }
 
 pub type Money = Decimal(2)

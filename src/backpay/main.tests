@@ -1,8 +1,8 @@
 // These tests run the real main on a simulated machine.
 import server/scenarios { CommandResult, run_command }
 
-const example: Str = embed "../examples/factory.json"
-const example_report: Str = embed "../test/factory.out"
+const example: Str = embed "../../examples/factory.json"
+const example_report: Str = embed "../../test/factory.out"
 
 fn with_tool(scene: fn()) {
   scenarios.run(main, autostart: false, files: [("factory.json", example)], scene)

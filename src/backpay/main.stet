@@ -1,11 +1,11 @@
 // backpay [--shifts | --json] [FILE]
 //
 // Reads a case as JSON, has the library correct it, and prints the result.
+import backpay { Case, Correction }
 import cli
 import io
 import json
 import system
-import backpay { Case, Correction }
 import ./report
 
 // Works out the noise allowances and rest days that are owed after a new survey.

@@ -4,6 +4,8 @@
 //
 // Bands begin at exact doses, so the sum is in integers. Four hours at one exchange rate above an
 // eight-hour criterion must come to 100.00%, and not a rounding error less.
+pub module
+
 import ./surveys { Level }
 
 pub type Dose = Decimal(2) where it >= 0  // In percent.

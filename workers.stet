@@ -1,4 +1,6 @@
 // Adds up one worker's shifts into back pay and rest days.
+pub module
+
 import time { Date }
 import ./bands { Owed, total }
 import ./dose { Minutes }
@@ -43,7 +45,7 @@ pub fn correct_worker(
   rest_day: RestDayMinutes,
   name: Str,
   worker: Worker,
-) -> WorkerCorrection {
+) -> WorkerCorrection fails Refusal {
   claim succeeds == worker.can_be_corrected(site)
   claim if succeeds {
     result.name == name and result.corrects(worker, site, rest_day)

@@ -1,6 +1,6 @@
 // Lays out a correction as tables for people to read.
-import unicode { Align, format_table }
 import backpay { Correction }
+import unicode { Align, format_table }
 import backpay/bands { Owed }
 import backpay/surveys { Reach }
 

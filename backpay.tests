@@ -1,6 +1,5 @@
 import ./bands { Band }
 import ./samples { area, factory, march, reading, share, shift, three_bands, three_db }
-import ./workers { Refusal }
 
 const agreement = Agreement { formula: three_db, bands: three_bands, rest_day_minutes: 120 }
 

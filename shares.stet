@@ -1,4 +1,6 @@
 // Shares out what's owed among the areas that are responsible for it.
+pub module
+
 import ./bands { Owed }
 import ./dose { Dose }
 

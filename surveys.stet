@@ -1,4 +1,6 @@
 // Decides which reading gives an area's noise level on a given day.
+pub module
+
 import time { Date }
 
 // A time-averaged level in dB(A). The top is far above any workplace, and keeps doses in range.

@@ -1,4 +1,6 @@
 // Rebuilds one shift's exposure, and works out what it's still owed.
+pub module
+
 part proofs/shifts
 
 import time { Date }
@@ -46,7 +48,7 @@ pub data ShiftCorrection {
 // Guessing a level would underpay without anyone noticing, so a shift that lacks one is refused.
 pub type MissingLevel = unknown_area(Text) | no_reading(Text)
 
-pub fn Site.correct_shift(self, shift: Shift) -> ShiftCorrection {
+pub fn Site.correct_shift(self, shift: Shift) -> ShiftCorrection fails MissingLevel {
   claim succeeds == @has_levels_for(shift)
   claim if succeeds { result.corrects(shift, self) }
 
