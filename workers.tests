@@ -40,6 +40,14 @@ test "a shift that's listed twice is refused, but two named shifts on a day are 
   expect correct([early, late, early]) fails Refusal { worker: "Ann", reason: :repeated_shift, .. }
 }
 
+test "a shift with no name can't share its day, since it may be the other one again" {
+  unnamed = shift(10, [("press", 480)])
+  early = Shift { ..unnamed, name: "early" }
+  expect correct([unnamed, early]) fails Refusal { reason: :repeated_shift, .. }
+  expect correct([early, unnamed]) fails Refusal { reason: :repeated_shift, .. }
+  expect correct([early, shift(11, [("press", 480)])]).owed.pay == 24
+}
+
 test "a refusal names the worker, the shift and the area" {
   _ = correct([shift(10, [("paint", 480)]), shift(9, [("paint", 480)])]) catch refusal {
     expect refusal.date == march(9)
