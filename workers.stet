@@ -127,10 +127,12 @@ pub spec fn WorkerCorrection.totals_its_shifts(self) -> Bool {
     and is_total_by_area(@shares, @shifts.flat_map(shift => shift.shares))
 }
 
+// True if no two of these could be the same shift. One with no name could be any shift of its day.
 spec fn are_distinct(shifts: [Shift]) -> Bool {
   every i in 0..shifts.size {
     every j in 0..i {
-      shifts[i].date != shifts[j].date or shifts[i].name != shifts[j].name
+      shifts[i].date != shifts[j].date
+        or (shifts[i].name != "" and shifts[j].name != "" and shifts[i].name != shifts[j].name)
     }
   }
 }
