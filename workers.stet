@@ -31,7 +31,7 @@ pub type Reason = repeated_shift | missing_level(MissingLevel)
 Refusal is Shown {
   fn text(self) -> Text {
     problem = match @reason {
-      :repeated_shift => "it's listed twice. Two shifts on one day need different names"
+      :repeated_shift => "it's listed twice. Two shifts on one day each need their own name"
       :missing_level(:unknown_area(area)) => "there's no area called \"{area}\""
       :missing_level(:no_reading(area)) => "no reading of \"{area}\" applies that far back"
     }
@@ -140,14 +140,23 @@ spec fn are_distinct(shifts: [Shift]) -> Bool {
 fn repeated_date(shifts: [Shift]) -> Date? {
   claim (result is none) == are_distinct(shifts)
 
-  var seen = Set<(Date, Text)>()
+  var days = Set<Date>(), seen = Set<(Date, Text)>()
   for at, shift in shifts {
-    invariant every earlier in shifts[..at] { seen.has((earlier.date, earlier.name)) }
+    invariant every earlier in shifts[..at] {
+      days.has(earlier.date) and seen.has((earlier.date, earlier.name))
+    }
+
+    invariant every day in days { shifts[..at].any(earlier => earlier.date == day) }
     invariant every key in seen {
       shifts[..at].any(earlier => key == (earlier.date, earlier.name))
     }
 
-    if seen.has((shift.date, shift.name)) { return shift.date }
+    if days.has(shift.date) {
+      one_is_unnamed = shift.name == "" or seen.has((shift.date, ""))
+      if one_is_unnamed or seen.has((shift.date, shift.name)) { return shift.date }
+    }
+
+    days.add(shift.date)
     seen.add((shift.date, shift.name))
   }
 
