@@ -59,6 +59,19 @@ test "a case with a mistake is refused, and nothing is printed" with scenarios {
   })
 }
 
+test "a refusal says whose entry is wrong, even in JSON that's all on one line" with scenarios {
+  with_tool(() => {
+    (right, wrong, place) = each(
+      (`"paid": 3.00`, `"paid": -3`, "workers.Bo.shifts[2].paid"),
+      (`"weld": 240`, `"weld": 240.5`, "workers.Ann.shifts[2].minutes.weld"),
+      (`"level": 89.5`, `"level": 895`, "areas.weld.new[0].level"),
+      (`"Bo"`, `"Ann"`, "workers.Ann"),
+    )
+    input = example.replace(right, wrong).replace("\n", each("\n", " "))
+    expect run_command("", input: input).stderr.contains(place)
+  })
+}
+
 test "a file that can't be read exits with 2" with scenarios {
   with_tool(() => {
     expect run_command("x")
