@@ -26,7 +26,7 @@ fn read_case(file: cli.File?) -> Case {
   input = io.reader_or_stdin(file?.path()).read_all() catch e { fail Failure.read_failed("{e}") }
 
   // Strictly, since skipping a misspelled field or a repeated name would change what's paid.
-  json.decode_strict<Case>(input) catch e { fail Failure.refused("{e}") }
+  json.decode_strict<Case>(input) catch e { fail Failure.refused(e.public_message()) }
 }
 
 fn format_correction(correction: Correction, options: Options) -> Text {
