@@ -268,7 +268,7 @@ pub proof fn a_louder_shift_has_no_less_dose(
     time_in(was.stays, area) + move.change_in(area) <= time_in(now.stays, area)
   } by {
     stays_have_the_shifts_time(site, before, was.stays, area)
-    stays_have_the_shifts_time(site, after, now.stays, area)
+    stays_have_the_shifts_time(site, after, now.stays, area)  // And so for the other shift.
   }
 
   a_louder_move_adds_energy(site, before.date, was.stays, now.stays, move)
