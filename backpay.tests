@@ -1,5 +1,6 @@
 import ./bands { Band }
 import ./samples { area, factory, march, reading, share, shift, three_bands, three_db }
+import ./surveys { Level, Readings }
 
 const agreement = Agreement { formula: three_db, bands: three_bands, rest_day_minutes: 120 }
 
@@ -70,4 +71,57 @@ test "the loudest day at the highest allowance is shared out exactly" {
   correction = correct(case)
   expect correction.shares == [share("press", 75_000_000, 1080), share("weld", 25_000_000, 360)]
   expect correction.new_rest_days == 1440
+}
+
+fn date(text: Str) -> Date { Date.read(text) else panic("{text} isn't a date") }
+
+// Ann works five full shifts at a press that was recorded at 80 dB, and years later at 91.
+fn correct_press(new: Readings, changes: [Str]) -> Correction {
+  days = ["2026-02-28", "2026-03-01", "2026-03-19", "2026-03-20", "2026-09-01"]
+  shifts = days.map(day => Shift { ..shift(1, [("press", 480)]), date: date(day) })
+  var case = case_of([("Ann", Worker { shifts })])
+  case.agreement.formula.threshold = 75
+  case.agreement.rest_day_minutes = 480
+  case.areas = Map()
+  case.areas["press"] = Area {
+    recorded: [
+      Reading { date: date("2023-05-02"), level: 80 },
+      Reading { date: date("2026-03-20"), level: 91 },
+    ],
+    new,
+    machine_changes: changes.map(day => date(day)),
+  }
+
+  correct(case)
+}
+
+fn november_survey() -> Readings { [Reading { date: date("2026-11-16"), level: 85 }] }
+
+fn levels(correction: Correction) -> List<Level> {
+  correction.workers[0].shifts.map(worked => worked.stays[0].reading.level)
+}
+
+test "the shifts between a machine change and its first record are judged by that record" {
+  correction = correct_press(november_survey(), ["2026-03-01", "2026-09-01"])
+  shifts = correction.workers[0].shifts
+  expect shifts.map(worked => worked.dose) == [31.49, 400, 400, 400, 100]
+  expect shifts.map(worked => worked.recorded_dose) == [31.49, 400, 400, 400, 400]
+  expect correction.owed == Owed { pay: 41, rest_minutes: 200 }
+  expect correction.owed_already == correction.owed
+  expect correction.outdated_readings.is_empty()
+}
+
+test "machinery that was never measured keeps the last reading, with a warning" {
+  correction = correct_press(november_survey(), ["2026-03-01", "2026-03-10", "2026-09-01"])
+  expect levels(correction) == [80, 80, 91, 91, 85]
+  expect correction.owed == Owed { pay: 29, rest_minutes: 140 }
+  expect correction.outdated_readings.map(use => (use.first_shift, use.last_shift))
+    == [(march(1), march(1))]
+}
+
+test "a record doesn't reach back over an earlier reading of the same machinery" {
+  correction = correct_press([], [])
+  expect levels(correction) == [80, 80, 80, 91, 91]
+  expect correction.owed == Owed { pay: 24, rest_minutes: 120 }
+  expect correction.outdated_readings.is_empty()
 }

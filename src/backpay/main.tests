@@ -1,4 +1,5 @@
 // These tests run the real main on a simulated machine.
+import backpay/bands { Owed }
 import server/scenarios { CommandResult, run_command }
 
 const example: Str = embed "../../examples/factory.json"
@@ -31,6 +32,34 @@ test "the example's correction is printed as JSON" with scenarios {
     expect correction == backpay.correct(json.decode_strict<Case>(example))
     expect correction.workers.map(worker => worker.owed.pay) == [24, 9]
     expect correction.workers.map(worker => worker.new_rest_days) == [1, 0]
+  })
+}
+
+const weld_record = `{ "date": "2023-05-02", "level": 85 }`
+
+fn correction_of(input: Str) -> Correction {
+  json.decode_strict<Correction>(run_command("--json", input: input).stdout)
+}
+
+fn charges(correction: Correction) -> List<Text> {
+  correction.shares.map(share => "{share.area} {share.owed.pay} {share.owed.rest_minutes}")
+}
+
+test "an area that was found quieter than its later record isn't responsible" with scenarios {
+  with_tool(() => {
+    correction =
+      correction_of(example.replace(weld_record, `{ "date": "2026-06-01", "level": 95 }`))
+    expect charges(correction) == ["press 12.00 60"]
+    expect correction.owed == Owed { pay: 33, rest_minutes: 160 }
+    expect correction.owed_already == Owed { pay: 21, rest_minutes: 100 }
+    expect correction.workers[1].shifts[2].recorded_dose == 1007.93
+  })
+}
+
+test "an area with no record at all is responsible for all of its dose" with scenarios {
+  with_tool(() => {
+    expect charges(correction_of(example.replace(weld_record, "")))
+      == ["weld 16.84 79", "press 16.16 81"]
   })
 }
 
