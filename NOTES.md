@@ -17,12 +17,13 @@ SPEC.md is a short brief, so these were decided without the owner. Each one can 
 - **Did the agreement's rates change over the years?** Here one formula and one set of bands cover a whole case. Run a case for each period if they did.
 
 ## Rules that must always hold
-1. A new reading never reaches back past a recorded change to that area's machinery.
+1. No reading, new or recorded, reaches back past a change to that area's machinery.
 2. More time in a louder area never lowers a shift's dose.
 3. Each shift earns one band, and a higher dose never earns less.
 4. Allowances already paid and rest already credited are never taken back, nor set against another shift.
 5. Every shift is made up to what its band earns, and nobody is paid twice for a shift.
 6. Only an area that was found louder is held responsible, and every cent of back pay is accounted for.
+7. A shift is never judged by a reading of other machinery if its own machinery was ever measured.
 
 ## Other rules
 - A machine change takes effect at the start of its date. A reading or a shift on that date belongs to the new machinery.

@@ -57,12 +57,28 @@ pub fn correct(case: Case) -> Correction fails Refusal {
         every stay in shift.stays {
           case.areas.get(stay.area) is some(area)
             and area.is_unchanged(shift.date, stay.reading.date)
+            and if stay.recorded is some(recorded) { area.is_unchanged(shift.date, recorded.date) }
         }
       }
     }
   }
 
-  // Short of that, the next new reading is the one used.
+  // Rule 7, for what's returned: nor by other machinery at all, if its own was ever measured.
+  claim if succeeds {
+    every worker in result.workers {
+      every shift in worker.shifts {
+        every stay in shift.stays {
+          case.areas.get(stay.area) is some(area) and every reading in area.new + area.recorded {
+            if area.is_of_machinery(reading, shift.date) {
+              area.is_of_machinery(stay.reading, shift.date) and not stay.is_outdated
+            }
+          }
+        }
+      }
+    }
+  }
+
+  // Wherever the next new reading reaches, it's the one used.
   claim if succeeds {
     every worker in result.workers {
       every shift in worker.shifts {

@@ -41,44 +41,42 @@ fn Diary.recorded(self, day: Int) -> Loudness? {
   if day == 0 and @first_is_lost != [true, true, true] { @first } else { @days[day].recorded }
 }
 
-fn Diary.loudness(self, day: Int) -> Loudness? {
+// The first reading of the day's machinery from that day on, in one of the two lists.
+fn Diary.next(self, day: Int, taken_on: fn(Int) -> Loudness?) -> Loudness? {
   for later in day..day_count {
     if later > day and @days[later].has_change { break }
-    if @days[later].new is some(new) { return new }
-  }
-
-  for earlier in reverse 0..=day {
-    if (@days[earlier].new else @recorded(earlier)) is some(last) { return last }
+    if taken_on(later) is some(next) { return next }
   }
 
   none
 }
 
-fn Diary.on_file(self, day: Int) -> Loudness? {
-  for earlier in reverse 0..=day {
-    if @recorded(earlier) is some(last) { return last }
-  }
-
-  none
-}
-
-// The day of the reading that's used for `day`, if the machinery has changed since.
-fn Diary.outdated_reading(self, day: Int) -> Int? {
-  for later in day..day_count {
-    if later > day and @days[later].has_change { break }
-    if @days[later].new is not none { return none }
-  }
-
+// The reading that stands for a day, and the day on which it was taken if it's outdated.
+fn Diary.standing(self, day: Int, taken_on: fn(Int) -> Loudness?) -> (Loudness, Int?)? {
+  next_record = @next(day, later => @recorded(later))
   var has_changed = false
   for earlier in reverse 0..=day {
-    if (@days[earlier].new else @recorded(earlier)) is not none {
-      return if has_changed { earlier } else { none }
+    if taken_on(earlier) is some(last) {
+      if not has_changed { return (last, none) }
+      if next_record is none { return (last, earlier) }
     }
 
     if @days[earlier].has_change { has_changed = true }
   }
 
-  none
+  (try next_record, none)
+}
+
+fn Diary.judged_by(self, day: Int) -> (Loudness, Int?)? {
+  if @next(day, later => @days[later].new) is some(new) { return (new, none) }
+  @standing(day, earlier => @days[earlier].new else @recorded(earlier))
+}
+
+fn Diary.loudness(self, day: Int) -> Loudness? { (try @judged_by(day)).0 }
+fn Diary.outdated_reading(self, day: Int) -> Int? { (try @judged_by(day)).1 }
+
+fn Diary.on_file(self, day: Int) -> Loudness? {
+  (try @standing(day, earlier => @recorded(earlier))).0
 }
 
 // The cents and minutes of rest that a shift earns.

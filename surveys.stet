@@ -47,6 +47,29 @@ pub spec fn Area.reaches_back(self, reading: Reading, day: Date) -> Bool {
     and every other in @new { other.date < day or reading.date <= other.date }
 }
 
+// True if `reading` measured the machinery of `day`, whichever of them came first.
+pub spec fn Area.is_of_machinery(self, reading: Reading, day: Date) -> Bool {
+  every change in @machine_changes { (change <= reading.date) == (change <= day) }
+}
+
+// True if `reading` is a recorded one from after `day`, and the first of `taken` to measure that
+// day's machinery.
+pub spec fn Area.is_first_record(self, reading: Reading, day: Date, taken: [Reading]) -> Bool {
+  @recorded.has(reading)
+    and day < reading.date
+    and @is_of_machinery(reading, day)
+    and every other in taken {
+      reading.date <= other.date or not @is_of_machinery(other, day)
+    }
+}
+
+// True if `reading` is the last of `taken` on or before `day`.
+pub spec fn is_last_by(reading: Reading, day: Date, taken: [Reading]) -> Bool {
+  taken.has(reading)
+    and reading.date <= day
+    and every other in taken { other.date <= reading.date or day < other.date }
+}
+
 pub fn Area.reach(self, reading: Reading) -> Reach {
   claim every day: Date {
     if @new.has(reading) and day <= reading.date {
@@ -68,14 +91,22 @@ pub fn Area.reach(self, reading: Reading) -> Reach {
   if last_change is some(change) { :machine_change(change) } else { :unlimited }
 }
 
-// The reading that was on file for a day, before the new survey.
+// The reading that applies to a day, from the recorded ones alone.
 pub fn Area.recorded_on(self, day: Date) -> Reading? {
-  claim (result is none) == every reading in @recorded { day < reading.date }
-  claim if result is some(reading) {
-    @recorded.has(reading)
-      and reading.date <= day
-      and every other in @recorded { other.date <= reading.date or day < other.date }
+  // Rule 1: it doesn't reach back past a machine change.
+  claim if result is some(reading) { @is_unchanged(day, reading.date) }
+
+  // Rule 7: if the day's machinery was ever recorded, no other machinery stands in for it.
+  claim if @recorded.any(other => @is_of_machinery(other, day)) {
+    result is some(reading) and @is_of_machinery(reading, day)
   }
+
+  claim if result is some(reading) {
+    is_last_by(reading, day, @recorded) or @is_first_record(reading, day, @recorded)
+  }
+
+  claim (result is none)
+    == every other in @recorded { day < other.date and not @is_of_machinery(other, day) }
 
   latest(@recorded, day)
 }
@@ -87,18 +118,22 @@ pub fn Area.reading_on(self, day: Date) -> Reading? {
     every change in @machine_changes { not (day < change and change <= reading.date) }
   }
 
+  // Rule 7: if the day's machinery was ever measured, no other machinery stands in for it.
+  spec taken = @new + @recorded
+  claim if taken.any(other => @is_of_machinery(other, day)) {
+    result is some(reading) and @is_of_machinery(reading, day)
+  }
+
   // A new reading is used wherever it can reach.
   claim every reading in @new {
     if @reaches_back(reading, day) { result == reading }
   }
 
-  // Any other day has the last reading taken by then, if there is one.
+  // Any other day has the last reading taken by then, or else its machinery's first record.
   claim if result is some(reading) {
     @reaches_back(reading, day)
-      or (reading.date <= day
-        and (@new.has(reading) or @recorded.has(reading))
-        and (every other in @new { other.date <= reading.date or day < other.date })
-        and (every other in @recorded { other.date <= reading.date or day < other.date }))
+      or is_last_by(reading, day, taken)
+      or @is_first_record(reading, day, taken)
   }
 
   // A recorded reading gives way to a new one of the same date.
@@ -106,9 +141,8 @@ pub fn Area.reading_on(self, day: Date) -> Reading? {
     every other in @new { other.date != reading.date or other == reading }
   }
 
-  claim if result is none {
-    (every other in @new { day < other.date }) and (every other in @recorded { day < other.date })
-  }
+  claim (result is none)
+    == every other in taken { day < other.date and not @is_of_machinery(other, day) }
 
   next = @new.filter(reading => day <= reading.date).min_by(reading => reading.date)
   if next is some(reading) and not @changed_between(day, reading.date) { return reading }
@@ -126,11 +160,7 @@ pub fn Area.changed_between(self, first: Date, last: Date) -> Bool {
 
 fn latest(readings: [Reading], day: Date) -> Reading? {
   claim (result is none) == every reading in readings { day < reading.date }
-  claim if result is some(found) {
-    readings.has(found)
-      and found.date <= day
-      and every other in readings { other.date <= found.date or day < other.date }
-  }
+  claim if result is some(found) { is_last_by(found, day, readings) }
 
   readings.filter(reading => reading.date <= day).max_by(reading => reading.date)
 }
