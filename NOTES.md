@@ -4,12 +4,9 @@
 SPEC.md is a short brief, so these were decided without the owner. Each one can change what is paid, which area is blamed, or whether a case is refused.
 
 - **Does an old survey stop a new reading from reaching back?** Here it doesn't, since the old levels are what was found to be wrong. Only a machine change or an earlier new reading stops it. With neither, it covers every shift given, however old.
-- **What level applies when nobody measured the machinery of the day?** Here the area's last reading stays in force, old or new, and the result names the area and the dates. If there's no earlier reading either, the case is refused.
-- **Should a recorded reading reach back too?** Here it doesn't. If a press recorded at 80 dB is replaced on 1 March and recorded at 91 dB on the 20th, the shifts between are judged at 80 dB, with a warning, unless a new reading reaches them. Reaching back to the change would pay them at 91 dB.
 - **Does a quieter new reading reach back too?** Here it does. It can offset a louder area in the same shift, but it never takes anything back.
 - **How are rest days earned?** Here each band credits minutes of rest for a shift, and the agreement says how many minutes make a day.
 - **Is a shift that was underpaid even on the old levels made up?** Here it is, but that part is reported separately, and no area is blamed for it.
-- **Is an area "found louder" on a day for which it had no recorded level?** Here it is, and it counts as having added all of its dose. So an area can be blamed for a shift before its first record, even if the new reading is quieter than that record. Comparing with the first record would clear it, but the back pay would then be called due on a level that wasn't yet on file.
 - **Should a reading dated in the future be refused?** Here dates aren't compared with today's, so a mistyped year is believed. With 2062 for 2026, a reading skips past any machine change since, and the wrong shifts are paid without warning. Refusing it would need a closing date in each case.
 - **Does an area that a shift lists with 0 minutes count?** Here it adds no dose, but it needs a level for the day and can bring a warning about an outdated reading. So a timesheet with a column for every area is refused if one of them hadn't opened yet. Such entries could be ignored instead.
 - **Should an area's total be in exact proportion?** Here each shift is rounded by itself, and the roundings can add up. Over 1,000 shifts of 20 minutes' rest, three equal areas are charged 7,000, 7,000 and 6,000 minutes. Rounding once would even that out, but the totals would no longer be the sums of the shifts. Workers get the same either way.
@@ -26,6 +23,12 @@ SPEC.md is a short brief, so these were decided without the owner. Each one can 
 7. A shift is never judged by a reading of other machinery if its own machinery was ever measured.
 
 ## Other rules
+- A day's level comes from the first of these that there is. With none of them, the case is refused.
+  1. The next new reading, if it's of that day's machinery.
+  2. The last reading of that machinery, new or recorded, that had been taken by that day.
+  3. The first later recorded reading of that machinery.
+  4. The last earlier reading, with a warning that names the area and the dates.
+- A day's recorded level is found the same way, from the recorded readings alone, and brings no warning. An area that has none counts as having added all of its dose.
 - A machine change takes effect at the start of its date. A reading or a shift on that date belongs to the new machinery.
 - A shift is dated by the day it began, and that day's levels cover all of it.
 - Where a new and a recorded reading share a date, the new one applies. Two readings on one date in the same list are refused.

@@ -40,7 +40,7 @@ pub data ShiftCorrection {
   dose: Dose,
   band: Band,
   owed: Owed,
-  recorded_dose: Dose,  // From the areas that had a level on file.
+  recorded_dose: Dose,  // From the areas that have a recorded level for the day.
   owed_already: Owed,   // The part of `owed` that was due on the recorded levels too.
   shares: List<Share>,  // The rest of it, by the areas responsible.
 }
@@ -92,7 +92,7 @@ pub spec fn ShiftCorrection.corrects(self, shift: Shift, site: Site) -> Bool {
     and @is_shared_fairly(site.meter)
 }
 
-// Both doses are of all the shift's stays: one at the levels that apply, and one at those on file.
+// Both doses are of all the shift's stays: one at the levels that apply, and one at those recorded.
 pub spec fn ShiftCorrection.is_measured_by(self, meter: Meter) -> Bool {
   @dose.units == meter.dose_units(@stays.sum(stay => stay.energy(meter)))
     and @recorded_dose.units == meter.dose_units(@stays.sum(stay => stay.recorded_energy(meter)))

@@ -59,10 +59,10 @@ test "an area with no recorded level added all of its dose" {
   expect correct(shift(10, [("paint", 480)])).shares == [share("paint", 5, 20)]
 }
 
-test "before an area's first record, it's responsible even if it was found quieter than that" {
+test "an area that was found quieter than its first record isn't responsible, even before it" {
   areas: Map<Text, Area> = Map.of_pairs([("saw", area([reading(10, 95)], [reading(20, 85)], []))])
   site = Site { meter: Meter.new(three_db), bands: three_bands, areas }
-  expect site.correct_shift(shift(9, [("saw", 480)])).shares == [share("saw", 5, 20)]
+  expect site.correct_shift(shift(9, [("saw", 480)])).shares.is_empty()
   expect site.correct_shift(shift(10, [("saw", 480)])).shares.is_empty()
 }
 

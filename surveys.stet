@@ -108,7 +108,7 @@ pub fn Area.recorded_on(self, day: Date) -> Reading? {
   claim (result is none)
     == every other in @recorded { day < other.date and not @is_of_machinery(other, day) }
 
-  latest(@recorded, day)
+  @standing_on(day, latest(@recorded, day))
 }
 
 // The reading that applies to a day, after the new survey.
@@ -144,11 +144,27 @@ pub fn Area.reading_on(self, day: Date) -> Reading? {
   claim (result is none)
     == every other in taken { day < other.date and not @is_of_machinery(other, day) }
 
-  next = @new.filter(reading => day <= reading.date).min_by(reading => reading.date)
-  if next is some(reading) and not @changed_between(day, reading.date) { return reading }
+  @next_of_machinery(@new, day) else @standing_on(day, @last_taken(day))
+}
 
-  new = latest(@new, day) else return @recorded_on(day)
-  if @recorded_on(day) is some(recorded) and new.date < recorded.date { recorded } else { new }
+// The `last` reading taken by a day stays in force, unless it's missing or of older machinery and
+// the day's own machinery was recorded later.
+fn Area.standing_on(self, day: Date, last: Reading?) -> Reading? {
+  if last is some(reading) and not @changed_between(reading.date, day) { return reading }
+  @next_of_machinery(@recorded, day) else last
+}
+
+// The first of `readings` from `day` on, unless the machinery had changed by then.
+fn Area.next_of_machinery(self, readings: [Reading], day: Date) -> Reading? {
+  next = try readings.filter(reading => day <= reading.date).min_by(reading => reading.date)
+  if @changed_between(day, next.date) { none } else { next }
+}
+
+// The last reading of either kind that was taken by a day.
+fn Area.last_taken(self, day: Date) -> Reading? {
+  recorded = latest(@recorded, day)
+  new = latest(@new, day) else return recorded
+  if recorded is some(other) and new.date < other.date { other } else { new }
 }
 
 // True if the machinery on the `last` day wasn't that of the `first`.

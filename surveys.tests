@@ -30,9 +30,23 @@ test "a new reading stops after the new reading before it" {
 }
 
 test "a reading stays in force until the next, and a new one wins a tie" {
-  press = area([reading(10, 84), reading(20, 80)], [reading(10, 91)], [15])
+  press = area([reading(10, 84), reading(20, 80)], [reading(10, 91)], [])
   expect press.reading_on(march(each(10, 11, 19))) == reading(10, 91)
   expect press.reading_on(march(20)) == reading(20, 80)
+}
+
+test "the first record of new machinery reaches back to the change, and no further" {
+  press = area([reading(25, 95), reading(10, 84), reading(20, 80)], [reading(10, 91)], [15])
+  expect press.reading_on(march(each(10, 11, 14))) == reading(10, 91)
+  expect press.recorded_on(march(14)) == reading(10, 84)
+  expect press.reading_on(march(each(15, 19, 20))) == reading(20, 80)
+  expect press.recorded_on(march(15)) == reading(20, 80)
+}
+
+test "a new reading of the machinery keeps a later record from applying, but not from the file" {
+  press = area([reading(1, 84), reading(20, 80)], [reading(10, 91)], [5])
+  expect press.reading_on(march(each(5, 15))) == reading(10, 91)
+  expect press.recorded_on(march(each(5, 15))) == reading(20, 80)
 }
 
 test "a day that no reading can reach has no level" {

@@ -25,17 +25,25 @@ def readings(days):
 def levels_by_day(area):
     recorded = {reading["date"]: reading["level"] for reading in area["recorded"]}
     new = {reading["date"]: reading["level"] for reading in area["new"]}
-    levels, level = {}, None
+    levels, level, is_measured, unmeasured = {}, None, False, set()
     for day in DAYS:
         level = levels[day] = new.get(day, recorded.get(day, level))
-
-    reaching = None
-    for day in reversed(DAYS):
-        reaching = new.get(day, reaching)
-        if reaching is not None:
-            levels[day] = reaching
         if day in area["machine_changes"]:
-            reaching = None
+            is_measured = False
+        if day in new or day in recorded:
+            is_measured = True
+        if not is_measured:
+            unmeasured.add(day)
+
+    next_new = next_record = None
+    for day in reversed(DAYS):
+        next_new, next_record = new.get(day, next_new), recorded.get(day, next_record)
+        if next_new is not None:
+            levels[day] = next_new
+        elif next_record is not None and day in unmeasured:
+            levels[day] = next_record
+        if day in area["machine_changes"]:
+            next_new = next_record = None
     return levels
 
 

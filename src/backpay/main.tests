@@ -84,7 +84,7 @@ test "a case with a mistake is refused, and nothing is printed" with scenarios {
     expect_refusal(`"paid": 3.00, `, "", "is needed")
     expect_refusal(`"paid": 3.00`, `"paid": -3`, "must be 0 to")
     expect_refusal("2026-03-09", "2026-03-10", "Ann's shift on 2026-03-10: it's listed twice")
-    expect_refusal("2026-03-09", "2020-03-09", `no reading of "press" applies that far back`)
+    expect_refusal("2023-05-03", "2025-09-01", `no reading of "pack" applies that far back`)
   })
 }
 
