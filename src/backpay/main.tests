@@ -115,3 +115,44 @@ test "damaged input is refused or corrected, and never panics" (position: u16, n
   case = json.decode_strict<Case>(input) catch _ { return }
   _ = backpay.correct(case) catch _ { return }
 }
+
+fn example_as_of(day: Str) -> Text {
+  example.replace(`"agreement"`, "\"as_of\": \"{day}\", \"agreement\"")
+}
+
+test "a date on as_of itself is fine, and the answer is the same as without it" with scenarios {
+  with_tool(() => {
+    options = each("", "--shifts", "--json")
+    expect run_command(options, input: example_as_of("2026-11-17"))
+      == run_command(options, input: example)
+  })
+}
+
+test "a new reading after as_of refuses the case" with scenarios {
+  with_tool(() => {
+    run = run_command("", input: example_as_of("2026-11-16"))
+    expect (run.exit_code, run.stdout[..]) == (1, "")
+    expect run.stderr.contains("weld") or run.stderr.contains("pack")
+    expect run.stderr.contains("2026-11-17") and run.stderr.contains("2026-11-16")
+  })
+}
+
+test "so does a mistyped date on a machine change, a record or a shift" with scenarios {
+  with_tool(() => {
+    (right, wrong, name, late) = each(
+      (`["2026-03-10"]`, `["2062-03-10"]`, "press", "2062-03-10"),
+      (weld_record, `{ "date": "2032-05-02", "level": 85 }`, "weld", "2032-05-02"),
+      (`03-11", "minutes": { "weld"`, `11-18", "minutes": { "weld"`, "Bo", "2026-11-18"),
+    )
+    run = run_command("", input: example_as_of("2026-11-17").replace(right, wrong))
+    expect (run.exit_code, run.stdout[..]) == (1, "")
+    expect run.stderr.contains(name)
+    expect run.stderr.contains(late) and run.stderr.contains("2026-11-17")
+  })
+}
+
+test "without as_of, a date is believed however late it is" with scenarios {
+  with_tool(() => {
+    expect correction_of(example.replace(`["2026-03-10"]`, `["2062-03-10"]`)).owed.pay == 45
+  })
+}
