@@ -21,6 +21,7 @@ SPEC.md is a short brief, so these were decided without the owner. Each one can 
 5. Every shift is made up to what its band earns, and nobody is paid twice for a shift.
 6. Only an area that was found louder is held responsible, and every cent of back pay is accounted for.
 7. A shift is never judged by a reading of other machinery if its own machinery was ever measured.
+8. With `as_of`, nothing dated after it is accepted, and a case that's accepted gets the same answer as without it.
 
 ## Other rules
 - A day's level comes from the first of these that there is. With none of them, the case is refused.

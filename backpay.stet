@@ -5,6 +5,7 @@ pub module
 import json { Json }
 import time { Date }
 import ./bands { Bands, Owed, a_higher_dose_never_earns_less, band_for, total }
+import ./dates { ends_by }
 import ./dose { Formula, Meter }
 import ./shares { Share, add_up_to, is_total_by_area, total_by_area }
 import ./shifts { Move, Shift, Site, a_louder_shift_has_no_less_dose }
@@ -17,7 +18,12 @@ import ./workers {
 pub data Agreement { formula: Formula, bands: Bands, rest_day_minutes: RestDayMinutes }
 
 // Areas and workers are by name.
-pub data Case is Json { agreement: Agreement, areas: Map<Text, Area>, workers: Map<Text, Worker> }
+pub data Case is Json {
+  as_of: Date? = none,  // The last day that the case covers. Without it, any date is believed.
+  agreement: Agreement,
+  areas: Map<Text, Area>,
+  workers: Map<Text, Worker>,
+}
 
 pub data NewReading { area: Text, reading: Reading, reach: Reach }
 
@@ -37,7 +43,9 @@ pub data Correction is Json {
 
 // Fails for the first shift that can't be corrected.
 pub fn correct(case: Case) -> Correction fails Refusal {
-  claim succeeds == every _, worker in case.workers { worker.can_be_corrected(case.site()) }
+  spec is_in_time = if case.as_of is some(as_of) { ends_by(as_of, case.areas, case.workers) }
+  claim succeeds
+    == (is_in_time and every _, worker in case.workers { worker.can_be_corrected(case.site()) })
 
   // Each worker's own shifts are corrected, by the case's areas and its agreement.
   claim if succeeds {
@@ -219,6 +227,13 @@ fn outdated_readings(workers: [WorkerCorrection]) -> List<OutdatedReading> {
   }
 
   found.values().sorted_by(outdated => (outdated.area[..], outdated.first_shift))
+}
+
+// Rule 8: a case that's accepted gets the same answer without its `as_of`.
+pub proof fn as_of_changes_no_answer(case: Case) {
+  claim if correct(case) returns dated {
+    correct(Case { ..case, as_of: none }) returns undated and undated == dated
+  }
 }
 
 // Where a shift is in a case, and so in its correction too.
