@@ -7,7 +7,6 @@ SPEC.md is a short brief, so these were decided without the owner. Each one can 
 - **Does a quieter new reading reach back too?** Here it does. It can offset a louder area in the same shift, but it never takes anything back.
 - **How are rest days earned?** Here each band credits minutes of rest for a shift, and the agreement says how many minutes make a day.
 - **Is a shift that was underpaid even on the old levels made up?** Here it is, but that part is reported separately, and no area is blamed for it.
-- **Should a reading dated in the future be refused?** Here dates aren't compared with today's, so a mistyped year is believed. With 2062 for 2026, a reading skips past any machine change since, and the wrong shifts are paid without warning. Refusing it would need a closing date in each case.
 - **Does an area that a shift lists with 0 minutes count?** Here it adds no dose, but it needs a level for the day and can bring a warning about an outdated reading. So a timesheet with a column for every area is refused if one of them hadn't opened yet. Such entries could be ignored instead.
 - **Should an area's total be in exact proportion?** Here each shift is rounded by itself, and the roundings can add up. Over 1,000 shifts of 20 minutes' rest, three equal areas are charged 7,000, 7,000 and 6,000 minutes. Rounding once would even that out, but the totals would no longer be the sums of the shifts. Workers get the same either way.
 - **Should unlikely input be refused?** Here a worker's shifts on one date may add up to more than 24 hours, and a formula's threshold may be above its criterion level, as it is if the two are swapped. Both are taken as given, without warning.
@@ -37,5 +36,6 @@ SPEC.md is a short brief, so these were decided without the owner. Each one can 
 - Bands that pay less, or give less rest, for a higher dose are refused.
 - Pay and rest are made up separately, so too much of one never cancels too little of the other.
 - A shift's back pay and rest are shared among the louder areas in proportion to the dose that each added, rounded up to 0.01%. An odd cent or minute goes to the largest remainder, and on a tie to the area listed first.
+- A date after `as_of` refuses the case even in an area that no shift lists, and it's reported ahead of any shift that can't be corrected. An `as_of` of null is the same as none.
 - One bad shift refuses the whole case, so a partial total is never mistaken for the full one. An unknown JSON field or a repeated name does too.
 - Names are matched exactly, including case and spaces.

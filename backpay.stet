@@ -5,7 +5,7 @@ pub module
 import json { Json }
 import time { Date }
 import ./bands { Bands, Owed, a_higher_dose_never_earns_less, band_for, total }
-import ./dates { ends_by }
+import ./dates { LateDate, ends_by, late_date }
 import ./dose { Formula, Meter }
 import ./shares { Share, add_up_to, is_total_by_area, total_by_area }
 import ./shifts { Move, Shift, Site, a_louder_shift_has_no_less_dose }
@@ -41,8 +41,8 @@ pub data Correction is Json {
   workers: List<WorkerCorrection>,
 }
 
-// Fails for the first shift that can't be corrected.
-pub fn correct(case: Case) -> Correction fails Refusal {
+// Fails for a date after `as_of`, or else for the first shift that can't be corrected.
+pub fn correct(case: Case) -> Correction fails LateDate | Refusal {
   spec is_in_time = if case.as_of is some(as_of) { ends_by(as_of, case.areas, case.workers) }
   claim succeeds
     == (is_in_time and every _, worker in case.workers { worker.can_be_corrected(case.site()) })
@@ -114,6 +114,11 @@ pub fn correct(case: Case) -> Correction fails Refusal {
     every share in result.shares {
       case.areas.get(share.area) is some(area) and area.new.size > 0
     }
+  }
+
+  // This comes first, since a mistyped date can also leave some shift without a level.
+  if case.as_of is some(as_of) and late_date(as_of, case.areas, case.workers) is some(late) {
+    fail late
   }
 
   site = case.site()

@@ -39,6 +39,14 @@ test "one shift without a level refuses the whole case" {
   expect correct(case) fails Refusal { worker: "Bo", .. }
 }
 
+test "a late date is the reason given, even if it leaves a shift without a level" {
+  var case = case_of([("Ann", Worker { shifts: [shift(9, [("press", 480)])] })])
+  case.areas["press"] = area([reading(21, 82)], [reading(20, 88)], [10])
+  expect correct(case) fails Refusal { reason: :missing_level(_), .. }
+  case.as_of = march(20)
+  expect correct(case) fails LateDate { entry: :recorded_reading("press"), .. }
+}
+
 test "a reading that's used after its machinery changed is reported" {
   days = [12, 4, 9, 5, 15, 26, 24]
   var case = case_of([("Ann", Worker { shifts: days.map(day => shift(day, [("press", 480)])) })])

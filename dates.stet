@@ -5,6 +5,51 @@ import time { Date }
 import ./surveys { Area }
 import ./workers { Worker }
 
+// Something that's dated after its case's `as_of`.
+pub data LateDate { entry: Entry, date: Date, as_of: Date }
+
+// What has the date, with the name of its worker or its area.
+pub type Entry = shift(Text) | recorded_reading(Text) | new_reading(Text) | machine_change(Text)
+
+LateDate is Shown {
+  fn text(self) -> Text {
+    entry = match @entry {
+      :shift(worker) => "{worker}'s shift"
+      :recorded_reading(area) => "the recorded reading of \"{area}\""
+      :new_reading(area) => "the new reading of \"{area}\""
+      :machine_change(area) => "the machine change in \"{area}\""
+    }
+
+    "{entry} on {@date}: it's after the case's as_of date, {@as_of}"
+  }
+}
+
+pub fn late_date(as_of: Date, areas: Map<Text, Area>, workers: Map<Text, Worker>) -> LateDate? {
+  claim (result is none) == ends_by(as_of, areas, workers)
+
+  for name, area in areas {
+    if area.recorded.first_where(reading => as_of < reading.date) is some(reading) {
+      return LateDate { entry: :recorded_reading(name), date: reading.date, as_of }
+    }
+
+    if area.new.first_where(reading => as_of < reading.date) is some(reading) {
+      return LateDate { entry: :new_reading(name), date: reading.date, as_of }
+    }
+
+    if area.machine_changes.first_where(change => as_of < change) is some(date) {
+      return LateDate { entry: :machine_change(name), date, as_of }
+    }
+  }
+
+  for name, worker in workers {
+    if worker.shifts.first_where(shift => as_of < shift.date) is some(shift) {
+      return LateDate { entry: :shift(name), date: shift.date, as_of }
+    }
+  }
+
+  none
+}
+
 // Rule 8: no shift, reading or machine change is dated after `as_of`.
 pub spec fn ends_by(as_of: Date, areas: Map<Text, Area>, workers: Map<Text, Worker>) -> Bool {
   (every _, area in areas {

@@ -13,12 +13,20 @@ stet add "$library" factory/backpay
 cp "$library/examples/factory.json" src/
 cat > src/main.stet <<'END'
 import factory/backpay { Case, correct }
+import factory/backpay/dates { LateDate }
 import json
+import time { Date }
 
 const example: Str = embed "factory.json"
 
-fn main() { Console.print("{correct(json.decode_strict<Case>(example)).owed.pay}") }
+fn main() {
+  var case = json.decode_strict<Case>(example)
+  owed = correct(case).owed.pay
+  case.as_of = Date.of(2026, 11, 16)
+  _ = correct(case) catch LateDate(late) { return Console.print("{owed}, late {late.date}") }
+}
 END
 
-owed=$(stet run)
-[ "$owed" = 33.00 ] || { echo "expected 33.00, but got: $owed"; exit 1; }
+expected='33.00, late 2026-11-17'
+printed=$(stet run)
+[ "$printed" = "$expected" ] || { echo "expected $expected, but got: $printed"; exit 1; }

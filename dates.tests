@@ -1,0 +1,27 @@
+import ./samples { area, march, reading, shift }
+
+// Each list has an early date first, and the given one after it.
+fn late_by_the_10th(recorded: Int, new: Int, change: Int, worked: Int) -> LateDate? {
+  press =
+    area([reading(1, 82), reading(recorded, 82)], [reading(1, 88), reading(new, 88)], [1, change])
+  areas: Map<Text, Area> = Map.of_pairs([("store", area([], [], [])), ("press", press)])
+  workers: Map<Text, Worker> = Map.of_pairs([
+    ("Ann", Worker { shifts: [] }),
+    ("Bo", Worker { shifts: [shift(1, []), shift(worked, [])] }),
+  ])
+  late_date(march(10), areas, workers)
+}
+
+test "a date on as_of itself isn't late" { expect late_by_the_10th(10, 10, 10, 10) is none }
+
+test "a late date is reported with what it's on, whose that is, and as_of" {
+  for (late, start) in [
+    (late_by_the_10th(11, 10, 10, 10), `the recorded reading of "press" on 2026-03-11`),
+    (late_by_the_10th(10, 12, 10, 10), `the new reading of "press" on 2026-03-12`),
+    (late_by_the_10th(10, 10, 13, 10), `the machine change in "press" on 2026-03-13`),
+    (late_by_the_10th(10, 10, 10, 14), "Bo's shift on 2026-03-14"),
+  ] {
+    found = late else panic("{start} is late")
+    expect "{found}" == "{start}: it's after the case's as_of date, 2026-03-10"
+  }
+}
