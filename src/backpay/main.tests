@@ -156,3 +156,24 @@ test "without as_of, a date is believed however late it is" with scenarios {
     expect correction_of(example.replace(`["2026-03-10"]`, `["2062-03-10"]`)).owed.pay == 45
   })
 }
+
+test "a threshold above the criterion level is refused, as when they're swapped" with scenarios {
+  with_tool(() => {
+    (criterion, threshold) = each(("85", "85.1"), ("75", "85"))
+    input = example
+      .replace(`"criterion_level": 85`, "\"criterion_level\": {criterion}")
+      .replace(`"threshold": 75`, "\"threshold\": {threshold}")
+    run = run_command("", input: input)
+    expect (run.exit_code, run.stdout[..]) == (1, "")
+    expect run.stderr.contains("threshold")
+  })
+}
+
+test "the threshold may be the criterion level" with scenarios {
+  with_tool(() => {
+    correction = correction_of(example.replace(`"threshold": 75`, `"threshold": 85`))
+    expect (correction.owed.pay, correction.owed_already.pay) == (33, 2)
+    expect correction.shares.map(share => (share.area[..], share.owed.pay))
+      == [("press", 18.27), ("weld", 12.73)]
+  })
+}
