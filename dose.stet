@@ -123,8 +123,6 @@ pub spec fn Meter.added_units(self, level: Level, minutes: Minutes, former: Leve
 pub proof fn the_criterion_is_a_full_dose(meter: Meter) {
   spec formula = meter.formula
 
-  require formula.threshold <= formula.criterion_level
-
   claim meter.dose_units(meter.energy(formula.criterion_level, formula.criterion_minutes)) == 10_000
 }
 
