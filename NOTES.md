@@ -9,7 +9,7 @@ SPEC.md is a short brief, so these were decided without the owner. Each one can 
 - **Is a shift that was underpaid even on the old levels made up?** Here it is, but that part is reported separately, and no area is blamed for it.
 - **Does an area that a shift lists with 0 minutes count?** Here it adds no dose, but it needs a level for the day and can bring a warning about an outdated reading. So a timesheet with a column for every area is refused if one of them hadn't opened yet. Such entries could be ignored instead.
 - **Should an area's total be in exact proportion?** Here each shift is rounded by itself, and the roundings can add up. Over 1,000 shifts of 20 minutes' rest, three equal areas are charged 7,000, 7,000 and 6,000 minutes. Rounding once would even that out, but the totals would no longer be the sums of the shifts. Workers get the same either way.
-- **Should unlikely input be refused?** Here a worker's shifts on one date may add up to more than 24 hours, and a formula's threshold may be above its criterion level, as it is if the two are swapped. Both are taken as given, without warning.
+- **Should unlikely input be refused?** Here a worker's shifts on one date may add up to more than 24 hours. That's taken as given, without warning.
 - **Did the agreement's rates change over the years?** Here one formula and one set of bands cover a whole case. Run a case for each period if they did.
 
 ## Rules that must always hold

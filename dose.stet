@@ -21,7 +21,7 @@ pub data Formula {
   criterion_minutes: CriterionMinutes,
   exchange_rate: ExchangeRate,  // The rise in dB that doubles a dose.
   threshold: Level = 0,         // Time below this level adds nothing.
-}
+} where threshold <= criterion_level, "has a threshold above its criterion level"
 
 pub data Exposure { level: Level, minutes: Minutes }
 
