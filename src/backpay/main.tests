@@ -177,3 +177,35 @@ test "the threshold may be the criterion level" with scenarios {
       == [("press", 18.27), ("weld", 12.73)]
   })
 }
+
+// The example with a mill that opened in June 2026, and these minutes for Bo's shift in 2025.
+fn example_with_mill(minutes: Str) -> Text {
+  mill = `"mill": { "recorded": [], "new": [{ "date": "2026-11-17", "level": 91 }],`
+    + ` "machine_changes": ["2026-06-01"] },`
+  example
+    .replace(`"areas": {`, `"areas": {` + mill)
+    .replace(`"2025-02-03", "minutes": { "pack": 480 }`, `"2025-02-03", "minutes": ` + minutes)
+}
+
+test "an area with 0 minutes needs no level, brings no warning and isn't listed" with scenarios {
+  with_tool(() => {
+    input = example_with_mill(`{ "press": 480, "pack": 0, "mill": 0 }`)
+    run = run_command("--shifts", input: input)
+    expect run.stdout.contains("Total      33.00")
+    expect not run.stdout.contains("Warning")
+    expect run.stdout.lines().any(line => {
+      line.contains("2025-02-03") and line.ends_with("  press 480 at 82.0 dB")
+    })
+
+    expect correction_of(input) == correction_of(example_with_mill(`{ "press": 480 }`))
+  })
+}
+
+test "an area with 0 minutes must still be one of the case's" with scenarios {
+  with_tool(() => {
+    input = example_with_mill(`{ "press": 480, "pack": 0, "mill": 0, "yard": 0 }`)
+    run = run_command("", input: input)
+    expect (run.exit_code, run.stdout[..]) == (1, "")
+    expect run.stderr.contains(`there's no area called "yard"`)
+  })
+}
