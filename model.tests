@@ -90,7 +90,10 @@ fn World.owed(self) -> (Int, Int)? {
   for day, entry in @rota {
     worked = entry else continue
     var noise = 0  // Eight hours at 85 dB make 32.
-    for at, diary in @diaries { noise += worked.hours[at] * (try diary.loudness(day)).weight }
+    for at, diary in @diaries {
+      if worked.hours[at] > 0 { noise += worked.hours[at] * (try diary.loudness(day)).weight }
+    }
+
     (due, rest_due) = earned(noise)
     if due > worked.paid.cents { cents += due - worked.paid.cents }
     if rest_due > worked.paid.rest { rest += rest_due - worked.paid.rest }
@@ -106,6 +109,7 @@ fn World.blame(self) -> [(Int, Int); 2]? {
     worked = entry else continue
     var noise = 0, noise_on_file = 0, added = [0, 0]
     for at, diary in @diaries {
+      if worked.hours[at] == 0 { continue }
       now = worked.hours[at] * (try diary.loudness(day)).weight
       before = worked.hours[at] * (diary.on_file(day)?.weight else 0)
       noise += now
@@ -195,7 +199,8 @@ test "the readings that are reported as outdated are the model's" (world: World)
     for measured in 0..day_count {
       used = List
         .filled_by(day_count, day => day)
-        .filter(day => world.rota[day] is not none and diary.outdated_reading(day) == measured)
+        .filter(day => world.rota[day] is some(worked) and worked.hours[at] > 0)
+        .filter(day => diary.outdated_reading(day) == measured)
       if used.first() is some(first) and used.last() is some(last) {
         expected.push((names[at], march(measured + 1), march(first + 1), march(last + 1)))
       }
@@ -222,6 +227,19 @@ test "once a correction has been paid, a second one finds nothing" (world: World
 
   again = correct(case)
   expect (again.owed.pay, again.owed.rest_minutes, again.new_rest_days) == (0, 0, 0)
+}
+
+test "listing areas with 0 minutes changes nothing in a correction" (world: World) {
+  if world.owed() is none { return }
+  var listed = world.case()
+  listed.areas["mill"] = area([], [], [])
+  var unlisted = copy listed
+  for edit worked in listed.workers["Ann"].shifts { worked.minutes["mill"] = 0 }
+  for edit worked in unlisted.workers["Ann"].shifts {
+    worked.minutes.retain((_, minutes) => minutes > 0)
+  }
+
+  expect correct(listed) == correct(unlisted)
 }
 
 test "with no new readings, no area is responsible" (world: World) {

@@ -78,7 +78,9 @@ pub fn Site.correct_shift(self, shift: Shift) -> ShiftCorrection fails MissingLe
 }
 
 pub spec fn Site.has_levels_for(self, shift: Shift) -> Bool {
-  every area, _ in shift.minutes { @reading_for(area, shift.date) is not none }
+  every area, minutes in shift.minutes {
+    @areas.has(area) and (minutes == 0 or @reading_for(area, shift.date) is not none)
+  }
 }
 
 // All that holds of a corrected shift. `backpay.correct` claims it of every shift that it returns.
@@ -149,9 +151,10 @@ pub spec fn Stay.was_louder(self) -> Bool {
   @minutes > 0 and if @recorded is some(recorded) { recorded.level < @reading.level } else { true }
 }
 
-// There's a stay for each of the shift's areas, with that area's own readings for the day.
+// There's a stay for each area that the shift spent time in, with its own readings for the day.
 pub spec fn Site.are_stays_of(self, shift: Shift, stays: [Stay]) -> Bool {
-  stays.size == shift.minutes.size and every i, entry in shift.minutes.entry_list() {
+  worked = shift.minutes.entry_list().filter(entry => entry.value > 0)
+  stays.size == worked.size and every i, entry in worked {
     stays[i].area == entry.key
       and stays[i].minutes == entry.value
       and @has_readings_of(stays[i], shift.date)
