@@ -7,7 +7,6 @@ SPEC.md is a short brief, so these were decided without the owner. Each one can 
 - **Does a quieter new reading reach back too?** Here it does. It can offset a louder area in the same shift, but it never takes anything back.
 - **How are rest days earned?** Here each band credits minutes of rest for a shift, and the agreement says how many minutes make a day.
 - **Is a shift that was underpaid even on the old levels made up?** Here it is, but that part is reported separately, and no area is blamed for it.
-- **Does an area that a shift lists with 0 minutes count?** Here it adds no dose, but it needs a level for the day and can bring a warning about an outdated reading. So a timesheet with a column for every area is refused if one of them hadn't opened yet. Such entries could be ignored instead.
 - **Should an area's total be in exact proportion?** Here each shift is rounded by itself, and the roundings can add up. Over 1,000 shifts of 20 minutes' rest, three equal areas are charged 7,000, 7,000 and 6,000 minutes. Rounding once would even that out, but the totals would no longer be the sums of the shifts. Workers get the same either way.
 - **Should unlikely input be refused?** Here a worker's shifts on one date may add up to more than 24 hours. That's taken as given, without warning.
 - **Did the agreement's rates change over the years?** Here one formula and one set of bands cover a whole case. Run a case for each period if they did.
@@ -32,6 +31,7 @@ SPEC.md is a short brief, so these were decided without the owner. Each one can 
 - A machine change takes effect at the start of its date. A reading or a shift on that date belongs to the new machinery.
 - A shift is dated by the day it began, and that day's levels cover all of it.
 - Where a new and a recorded reading share a date, the new one applies. Two readings on one date in the same list are refused.
+- An area that a shift lists with 0 minutes counts as not listed: it needs no level, brings no warning, and isn't among the shift's areas in any output. Its name must still be one of the case's areas.
 - A dose is rounded down to 0.01%, and a dose exactly on a band's edge earns that band.
 - Bands that pay less, or give less rest, for a higher dose are refused.
 - Pay and rest are made up separately, so too much of one never cancels too little of the other.

@@ -31,14 +31,14 @@ type Hours = Int where 0 <= it <= 8
 
 data Day { has_change: Bool, recorded: Loudness?, new: Loudness? }
 
-// The first day usually has a recorded reading, or most cases would be refused.
-data Diary { days: [Day; day_count], first: Loudness, first_is_lost: [Bool; 3] }
+// The first day often has a recorded reading, so that few cases are refused.
+data Diary { days: [Day; day_count], first: Loudness, first_is_lost: Bool }
 
 data Worked { hours: [Hours; 2], paid: Paid }
 data World { diaries: [Diary; 2], rota: [Worked?; day_count], rest_banked: u8 }
 
 fn Diary.recorded(self, day: Int) -> Loudness? {
-  if day == 0 and @first_is_lost != [true, true, true] { @first } else { @days[day].recorded }
+  if day == 0 and not @first_is_lost { @first } else { @days[day].recorded }
 }
 
 // The first reading of the day's machinery from that day on, in one of the two lists.

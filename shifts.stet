@@ -52,7 +52,7 @@ pub fn Site.correct_shift(self, shift: Shift) -> ShiftCorrection fails MissingLe
   claim succeeds == @has_levels_for(shift)
   claim if succeeds { result.corrects(shift, self) }
 
-  stays = shift.minutes.entry_list().map(entry => @stay(entry.key, entry.value, shift.date))
+  stays = @stays(shift)
   dose = @dose(stays)
   band = band_for(@bands, dose)
   owed = band.owed_after(shift.paid, shift.rest_credited)
@@ -174,6 +174,23 @@ pub spec fn Site.has_new_reading(self, name: Str) -> Bool {
 
 pub spec fn Site.reading_for(self, name: Str, day: Date) -> Reading? {
   (try @areas.get(name)).reading_on(day)
+}
+
+// Timesheets have a column for every area, so an entry of 0 minutes only has its name checked.
+fn Site.stays(self, shift: Shift) -> List<Stay> {
+  claim succeeds == @has_levels_for(shift)
+  claim if succeeds { @are_stays_of(shift, result) }
+
+  var stays = List<Stay>()
+  for entry in shift.minutes.entry_list() {
+    if entry.value > 0 {
+      stays.push(@stay(entry.key, entry.value, shift.date))
+    } else if not @areas.has(entry.key) {
+      fail MissingLevel.unknown_area(entry.key)
+    }
+  }
+
+  stays
 }
 
 fn Site.stay(self, name: Str, minutes: Minutes, day: Date) -> Stay {

@@ -31,7 +31,12 @@ test "a shift with no time in any area earns the lowest band" {
 
 test "a shift with no level for one of its areas is refused" {
   expect correct(shift(10, [("press", 240), ("Press", 240)])) fails :unknown_area("Press")
-  expect correct(shift(9, [("paint", each(0, 480))])) fails :no_reading("paint")
+  expect correct(shift(9, [("paint", each(1, 480))])) fails :no_reading("paint")
+}
+
+test "an area with 0 minutes needs no level, but it has to exist" {
+  expect correct(shift(9, [("paint", 0)])).stays.is_empty()
+  expect correct(shift(9, [("roof", 0)])) fails :unknown_area("roof")
 }
 
 test "back pay is shared by the dose that each louder area added" {
