@@ -1,16 +1,5 @@
 # Notes
 
-## Open questions
-SPEC.md is a short brief, so these were decided without the owner. Each one can change what is paid, which area is blamed, or whether a case is refused.
-
-- **Does an old survey stop a new reading from reaching back?** Here it doesn't, since the old levels are what was found to be wrong. Only a machine change or an earlier new reading stops it. With neither, it covers every shift given, however old.
-- **Does a quieter new reading reach back too?** Here it does. It can offset a louder area in the same shift, but it never takes anything back.
-- **How are rest days earned?** Here each band credits minutes of rest for a shift, and the agreement says how many minutes make a day.
-- **Is a shift that was underpaid even on the old levels made up?** Here it is, but that part is reported separately, and no area is blamed for it.
-- **Should an area's total be in exact proportion?** Here each shift is rounded by itself, and the roundings can add up. Over 1,000 shifts of 20 minutes' rest, three equal areas are charged 7,000, 7,000 and 6,000 minutes. Rounding once would even that out, but the totals would no longer be the sums of the shifts. Workers get the same either way.
-- **Should unlikely input be refused?** Here a worker's shifts on one date may add up to more than 24 hours. That's taken as given, without warning.
-- **Did the agreement's rates change over the years?** Here one formula and one set of bands cover a whole case. Run a case for each period if they did.
-
 ## Rules that must always hold
 1. No reading, new or recorded, reaches back past a change to that area's machinery.
 2. More time in a louder area never lowers a shift's dose.
@@ -28,14 +17,21 @@ SPEC.md is a short brief, so these were decided without the owner. Each one can 
   3. The first later recorded reading of that machinery.
   4. The last earlier reading, with a warning that names the area and the dates.
 - A day's recorded level is found the same way, from the recorded readings alone, and brings no warning. An area that has none counts as having added all of its dose.
+- Only a machine change or an earlier new reading stops a new reading from reaching back. A recorded reading doesn't, since the old levels are what was found to be wrong. With neither, it covers every shift given, however old.
+- A quieter new reading reaches back too. It can offset a louder area in the same shift, but it never takes anything back.
 - A machine change takes effect at the start of its date. A reading or a shift on that date belongs to the new machinery.
 - A shift is dated by the day it began, and that day's levels cover all of it.
 - Where a new and a recorded reading share a date, the new one applies. Two readings on one date in the same list are refused.
+- The shifts that a worker begins on one date may add up to more than 24 hours, with no warning.
 - An area that a shift lists with 0 minutes counts as not listed: it needs no level, brings no warning, and isn't among the shift's areas in any output. Its name must still be one of the case's areas.
+- One formula and one set of bands cover a whole case. If the agreement's rates changed, run a case for each period.
 - A dose is rounded down to 0.01%, and a dose exactly on a band's edge earns that band.
 - Bands that pay less, or give less rest, for a higher dose are refused.
+- Each band credits minutes of rest for a shift, and the agreement says how many minutes make a day.
+- A shift that was underpaid even on the recorded levels is made up. That part is reported separately, and no area is blamed for it.
 - Pay and rest are made up separately, so too much of one never cancels too little of the other.
 - A shift's back pay and rest are shared among the louder areas in proportion to the dose that each added, rounded up to 0.01%. An odd cent or minute goes to the largest remainder, and on a tie to the area listed first.
+- Each shift is rounded by itself, so an area's total is the sum of its shifts, and the roundings can add up. Over 1,000 shifts of 20 minutes' rest, three equal areas are charged 7,000, 7,000 and 6,000 minutes.
 - A date after `as_of` refuses the case even in an area that no shift lists, and it's reported ahead of any shift that can't be corrected. An `as_of` of null is the same as none.
 - One bad shift refuses the whole case, so a partial total is never mistaken for the full one. An unknown JSON field or a repeated name does too.
 - Names are matched exactly, including case and spaces.
