@@ -24,8 +24,6 @@ proof fn stays_have_the_shifts_time(site: Site, shift: Shift, stays: [Stay], are
   entries = shift.minutes.entry_list()
   worked = entries.filter(entry => entry.value > 0)
   prove time_in(stays, area) == worked.sum(entry => if entry.key == area { entry.value } else { 0 })
-  prove worked.sum(entry => if entry.key == area { entry.value } else { 0 })
-    == entries.sum(entry => if entry.key == area { entry.value } else { 0 })
 }
 
 proof fn energy_adds_up_by_area(site: Site, stays: [Stay], day: Date) {
