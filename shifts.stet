@@ -182,6 +182,7 @@ fn Site.stays(self, shift: Shift) -> List<Stay> {
   claim if succeeds { @are_stays_of(shift, result) }
 
   var stays = List<Stay>()
+  stays.reserve(shift.minutes.size)
   for entry in shift.minutes.entry_list() {
     if entry.value > 0 {
       stays.push(@stay(entry.key, entry.value, shift.date))

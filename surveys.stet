@@ -178,5 +178,13 @@ fn latest(readings: [Reading], day: Date) -> Reading? {
   claim (result is none) == every reading in readings { day < reading.date }
   claim if result is some(found) { is_last_by(found, day, readings) }
 
-  readings.filter(reading => reading.date <= day).max_by(reading => reading.date)
+  // This runs for every stay of every shift, so it doesn't copy the readings to filter them.
+  var last: Reading? = none
+  for reading in readings {
+    if day < reading.date { continue }
+    if last is some(other) and reading.date <= other.date { continue }
+    last = reading
+  }
+
+  last
 }
