@@ -17,7 +17,7 @@
   3. The first later recorded reading of that machinery.
   4. The last earlier reading, with a warning that names the area and the dates.
 - A day's recorded level is found the same way, from the recorded readings alone, and brings no warning. An area that has none counts as having added all of its dose.
-- Only a machine change or an earlier new reading stops a new reading from reaching back. A recorded reading doesn't, since the old levels are what was found to be wrong. With neither, it covers every shift given, however old.
+- A new reading reaches back until a machine change or an earlier new reading stops it. With neither, it covers every shift given, however old. A recorded reading doesn't stop it, since the old levels are what was found to be wrong.
 - A quieter new reading reaches back too. It can offset a louder area in the same shift, but it never takes anything back.
 - A machine change takes effect at the start of its date. A reading or a shift on that date belongs to the new machinery.
 - A shift is dated by the day it began, and that day's levels cover all of it.
