@@ -141,6 +141,13 @@ pub fn correct(case: Case) -> Correction fails LateDate | Refusal {
     site.has_new_reading(share.area)
   }
 
+  // Each stay's readings are its own area's for the day, which the claims on readings rest on.
+  prove every worker in workers {
+    every shift in worker.shifts {
+      every stay in shift.stays { site.has_readings_of(stay, shift.date) }
+    }
+  }
+
   proof workers_add_up(workers)
   Correction {
     owed: total(workers.map(worker => worker.owed)),
