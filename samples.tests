@@ -23,6 +23,12 @@ pub const three_bands: Bands = [
   Band { name: "severe", from_dose: 200, allowance: 12, rest_minutes: 60 },
 ]
 
+pub const higher_bands: Bands = [
+  Band { name: "none", from_dose: 0, allowance: 0 },
+  Band { name: "noisy", from_dose: 100, allowance: 6, rest_minutes: 20 },
+  Band { name: "severe", from_dose: 200, allowance: 14, rest_minutes: 90 },
+]
+
 // The press was refitted on the 10th. The paint shop has no earlier reading.
 pub fn factory() -> Map<Text, Area> {
   Map.of_pairs([
