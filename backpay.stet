@@ -6,16 +6,25 @@ import json { Json }
 import time { Date }
 import ./bands { Bands, Owed, a_higher_dose_never_earns_less, band_for, total }
 import ./dates { LateDate, ends_by, late_date }
-import ./dose { Formula, Meter }
+import ./dose { Formula }
 import ./shares { Share, add_up_to, is_total_by_area, total_by_area }
 import ./shifts { Move, Shift, Site, a_louder_shift_has_no_less_dose }
 import ./surveys { Area, Reach, Reading }
+import ./terms { Revisions, Schedule, bands_on, formula_on }
 import ./workers {
   Refusal, RestDayMinutes, Worker, WorkerCorrection, correct_worker,
   only_remeasured_areas_are_responsible,
 }
 
-pub data Agreement { formula: Formula, bands: Bands, rest_day_minutes: RestDayMinutes }
+pub data Agreement {
+  formula: Formula,  // This and the bands apply until a revision replaces them.
+  bands: Bands,
+  rest_day_minutes: RestDayMinutes,
+  revisions: Revisions = [],
+}
+
+pub fn Agreement.formula_on(self, day: Date) -> Formula { formula_on(day, @formula, @revisions) }
+pub fn Agreement.bands_on(self, day: Date) -> Bands { bands_on(day, @bands, @revisions) }
 
 // Areas and workers are by name.
 pub data Case is Json {
@@ -102,10 +111,12 @@ pub fn correct(case: Case) -> Correction fails LateDate | Refusal {
   // Each new reading is listed, with just the days that it reaches back to.
   claim if succeeds { are_new_readings_of(result.new_readings, case.areas) }
 
-  // Rule 3, for what's returned: each shift has the agreement's band for its dose.
+  // Rule 3, for what's returned: each shift has the band for its dose, of those then in force.
   claim if succeeds {
     every worker in result.workers {
-      every shift in worker.shifts { shift.band == band_for(case.agreement.bands, shift.dose) }
+      every shift in worker.shifts {
+        shift.band == band_for(case.agreement.bands_on(shift.date), shift.dose)
+      }
     }
   }
 
@@ -162,10 +173,15 @@ pub fn correct(case: Case) -> Correction fails LateDate | Refusal {
 
 // What the case's shifts are judged by.
 pub fn Case.site(self) -> Site {
-  claim result.meter.formula == @agreement.formula
-  claim result.bands == @agreement.bands and identical(result.areas, @areas)
+  claim every day: Date {
+    result.schedule.on(day).meter.formula == @agreement.formula_on(day)
+  }
 
-  Site { meter: Meter.new(@agreement.formula), bands: @agreement.bands, areas: @areas }
+  claim every day: Date { result.schedule.on(day).bands == @agreement.bands_on(day) }
+  claim identical(result.areas, @areas)
+
+  schedule = Schedule.new(@agreement.formula, @agreement.bands, @agreement.revisions)
+  Site { schedule, areas: @areas }
 }
 
 // Each of the case's figures is the sum of the workers' own.
@@ -284,7 +300,7 @@ pub proof fn more_time_in_a_louder_area(
     was = one.workers[at.worker].shifts[at.shift]
     now = two.workers[other.worker].shifts[other.shift]
     a_louder_shift_has_no_less_dose(first.site(), before, after, move, was, now)
-    a_higher_dose_never_earns_less(first.agreement.bands, was.dose, now.dose)
+    a_higher_dose_never_earns_less(first.agreement.bands_on(before.date), was.dose, now.dose)
   }
 }
 

@@ -8,6 +8,7 @@ import ./bands { Allowance, Band, Bands, Owed, band_for }
 import ./dose { Dose, Exposure, Meter, Minutes }
 import ./shares { Cause, Share, add_up_to, is_in_proportion, share_out }
 import ./surveys { Area, Reading }
+import ./terms { Schedule }
 
 pub type MinutesByArea = Map<Text, Minutes>
   where it.values().sum() <= 24 * 60, "adds up to more than 24 hours"
@@ -22,7 +23,7 @@ pub data Shift {
 }
 
 // All that a shift is judged by.
-pub data Site { meter: Meter, bands: Bands, areas: Map<Text, Area> }
+pub data Site { schedule: Schedule, areas: Map<Text, Area> }
 
 // The time that a shift spent in one area, and the readings for that day.
 pub data Stay {
@@ -53,16 +54,17 @@ pub fn Site.correct_shift(self, shift: Shift) -> ShiftCorrection fails MissingLe
   claim if succeeds { result.corrects(shift, self) }
 
   stays = @stays(shift)
-  dose = @dose(stays)
-  band = band_for(@bands, dose)
+  terms = @schedule.on(shift.date)
+  dose = dose_of(terms.meter, stays)
+  band = band_for(terms.bands, dose)
   owed = band.owed_after(shift.paid, shift.rest_credited)
 
-  recorded_dose = @recorded_dose(stays)
+  recorded_dose = recorded_dose_of(terms.meter, stays)
 
   // A band that was due on the recorded levels is only owed as far as the new levels bear it out.
-  agreed_band = band_for(@bands, min(dose, recorded_dose))
+  agreed_band = band_for(terms.bands, min(dose, recorded_dose))
   owed_already = agreed_band.owed_after(shift.paid, shift.rest_credited)
-  shares = share_out(owed.minus(owed_already), @causes(stays))
+  shares = share_out(owed.minus(owed_already), causes_of(terms.meter, stays))
 
   ShiftCorrection {
     date: shift.date,
@@ -85,13 +87,14 @@ pub spec fn Site.has_levels_for(self, shift: Shift) -> Bool {
 
 // All that holds of a corrected shift. `backpay.correct` claims it of every shift that it returns.
 pub spec fn ShiftCorrection.corrects(self, shift: Shift, site: Site) -> Bool {
+  terms = site.schedule.on(shift.date)
   site.are_stays_of(shift, @stays)
-    and @is_measured_by(site.meter)
-    and @band == band_for(site.bands, @dose)
+    and @is_measured_by(terms.meter)
+    and @band == band_for(terms.bands, @dose)
     and @settles(shift)
-    and @sets_apart_what_was_due(shift, site.bands)
+    and @sets_apart_what_was_due(shift, terms.bands)
     and @is_accounted_for()
-    and @is_shared_fairly(site.meter)
+    and @is_shared_fairly(terms.meter)
 }
 
 // Both doses are of all the shift's stays: one at the levels that apply, and one at those recorded.
@@ -201,46 +204,46 @@ fn Site.stay(self, name: Str, minutes: Minutes, day: Date) -> Stay {
   Stay { area: name, minutes, reading, recorded: area.recorded_on(day), is_outdated }
 }
 
-fn Site.dose(self, stays: [Stay]) -> Dose {
-  claim result.units == @meter.dose_units(stays.sum(stay => stay.energy(@meter)))
+fn dose_of(meter: Meter, stays: [Stay]) -> Dose {
+  claim result.units == meter.dose_units(stays.sum(stay => stay.energy(meter)))
 
-  @meter.dose(stays.map(stay => stay.exposure()))
+  meter.dose(stays.map(stay => stay.exposure()))
 }
 
 fn Stay.exposure(self) -> Exposure { Exposure { level: @reading.level, minutes: @minutes } }
 
-fn Site.recorded_dose(self, stays: [Stay]) -> Dose {
-  claim result.units == @meter.dose_units(stays.sum(stay => stay.recorded_energy(@meter)))
+fn recorded_dose_of(meter: Meter, stays: [Stay]) -> Dose {
+  claim result.units == meter.dose_units(stays.sum(stay => stay.recorded_energy(meter)))
 
-  @meter.dose(stays.filter_map(stay => stay.recorded_exposure()))
+  meter.dose(stays.filter_map(stay => stay.recorded_exposure()))
 }
 
 fn Stay.recorded_exposure(self) -> Exposure? {
   Exposure { level: (try @recorded).level, minutes: @minutes }
 }
 
-fn Site.causes(self, stays: [Stay]) -> List<Cause> {
+fn causes_of(meter: Meter, stays: [Stay]) -> List<Cause> {
   claim every cause in result {
     stays.any(stay => stay.area == cause.area and stay.was_louder())
   }
 
-  spec louder = stays.filter(stay => stay.added_units(@meter) > 0)
+  spec louder = stays.filter(stay => stay.added_units(meter) > 0)
   claim result.size == louder.size and every i, stay in louder {
-    result[i].area == stay.area and result[i].added_dose.units == stay.added_units(@meter)
+    result[i].area == stay.area and result[i].added_dose.units == stay.added_units(meter)
   }
 
-  claim result.sum(cause => cause.added_dose.units) == louder.sum(stay => stay.added_units(@meter))
+  claim result.sum(cause => cause.added_dose.units) == louder.sum(stay => stay.added_units(meter))
 
   // A dose can't rise unless some area is a cause of it.
-  spec energy = stays.sum(stay => stay.energy(@meter))
-  spec recorded_energy = stays.sum(stay => stay.recorded_energy(@meter))
-  claim if @meter.dose_units(recorded_energy) < @meter.dose_units(energy) {
+  spec energy = stays.sum(stay => stay.energy(meter))
+  spec recorded_energy = stays.sum(stay => stay.recorded_energy(meter))
+  claim if meter.dose_units(recorded_energy) < meter.dose_units(energy) {
     result.any(cause => cause.added_dose > 0)
   }
 
   var causes = List<Cause>()
   for stay in stays {
-    added_dose = @meter.added_dose(stay.exposure(), stay.recorded?.level)
+    added_dose = meter.added_dose(stay.exposure(), stay.recorded?.level)
     if added_dose > 0 { causes.push(Cause { area: stay.area, added_dose }) }
   }
 

@@ -1,9 +1,9 @@
-import ./dose { Meter }
 import ./samples { factory, march, share, shift, three_bands, three_db }
+import ./terms { Schedule }
 
 // Two hours of rest make a day here.
 fn correct(shifts: List<Shift>, rest_banked: Size = 0) -> WorkerCorrection {
-  site = Site { meter: Meter.new(three_db), bands: three_bands, areas: factory() }
+  site = Site { schedule: Schedule.new(three_db, three_bands), areas: factory() }
   correct_worker(site, 120, "Ann", Worker { shifts, rest_banked })
 }
 

@@ -1,11 +1,13 @@
 // Shows that a shift's energy depends only on its minutes in each area, however they're listed.
 part of shifts
 
+spec fn Site.meter_on(self, day: Date) -> Meter { @schedule.on(day).meter }
+
 // The energy of one minute in an area.
 spec fn Site.rate(self, area: Str, day: Date) -> Int {
   claim result >= 0
 
-  if @reading_for(area, day) is some(reading) { @meter.energy(reading.level, 1) } else { 0 }
+  if @reading_for(area, day) is some(reading) { @meter_on(day).energy(reading.level, 1) } else { 0 }
 }
 
 spec fn time_in(stays: [Stay], area: Str) -> Int {
@@ -29,14 +31,14 @@ proof fn stays_have_the_shifts_time(site: Site, shift: Shift, stays: [Stay], are
 proof fn energy_adds_up_by_area(site: Site, stays: [Stay], day: Date) {
   require every stay in stays { site.has_readings_of(stay, day) }
 
-  claim stays.sum(stay => stay.energy(site.meter)) == site.energy_by_area(stays, day)
+  claim stays.sum(stay => stay.energy(site.meter_on(day))) == site.energy_by_area(stays, day)
 
   last = stays.last() else return
   earlier = stays[..stays.size - 1]
   energy_adds_up_by_area(site, earlier, day)
   prove site.areas.keys().has(last.area)
   at = site.areas.keys().find(last.area) else return
-  prove last.energy(site.meter) == site.rate(last.area, day) * last.minutes
+  prove last.energy(site.meter_on(day)) == site.rate(last.area, day) * last.minutes
   prove time_in(stays, last.area) == time_in(earlier, last.area) + last.minutes
   sum_differs_at(
     site.areas.keys(),
@@ -93,7 +95,8 @@ proof fn a_louder_move_adds_energy(
     time_in(before, area) + move.change_in(area) <= time_in(after, area)
   }
 
-  claim before.sum(stay => stay.energy(site.meter)) <= after.sum(stay => stay.energy(site.meter))
+  claim before.sum(stay => stay.energy(site.meter_on(day)))
+    <= after.sum(stay => stay.energy(site.meter_on(day)))
 
   energy_adds_up_by_area(site, before, day)
   energy_adds_up_by_area(site, after, day)
