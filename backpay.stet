@@ -52,7 +52,10 @@ pub data Correction is Json {
 
 // Fails for a date after `as_of`, or else for the first shift that can't be corrected.
 pub fn correct(case: Case) -> Correction fails LateDate | Refusal {
-  spec is_in_time = if case.as_of is some(as_of) { ends_by(as_of, case.areas, case.workers) }
+  spec is_in_time = if case.as_of is some(as_of) {
+    ends_by(as_of, case.agreement.revisions, case.areas, case.workers)
+  }
+
   claim succeeds
     == (is_in_time and every _, worker in case.workers { worker.can_be_corrected(case.site()) })
 
@@ -128,7 +131,8 @@ pub fn correct(case: Case) -> Correction fails LateDate | Refusal {
   }
 
   // This comes first, since a mistyped date can also leave some shift without a level.
-  if case.as_of is some(as_of) and late_date(as_of, case.areas, case.workers) is some(late) {
+  if case.as_of is some(as_of)
+      and late_date(as_of, case.agreement.revisions, case.areas, case.workers) is some(late) {
     fail late
   }
 

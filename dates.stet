@@ -3,13 +3,19 @@ pub module
 
 import time { Date }
 import ./surveys { Area }
+import ./terms { Revision }
 import ./workers { Worker }
 
 // Something that's dated after its case's `as_of`.
 pub data LateDate { entry: Entry, date: Date, as_of: Date }
 
-// What has the date, with the name of its worker or its area.
-pub type Entry = shift(Text) | recorded_reading(Text) | new_reading(Text) | machine_change(Text)
+// What has the date, with the name of any worker or area that it belongs to.
+pub type Entry =
+  | shift(Text)
+  | recorded_reading(Text)
+  | new_reading(Text)
+  | machine_change(Text)
+  | revision
 
 LateDate is Shown {
   fn text(self) -> Text {
@@ -18,14 +24,24 @@ LateDate is Shown {
       :recorded_reading(area) => "the recorded reading of \"{area}\""
       :new_reading(area) => "the new reading of \"{area}\""
       :machine_change(area) => "the machine change in \"{area}\""
+      :revision => "the agreement's revision"
     }
 
     "{entry} on {@date}: it's after the case's as_of date, {@as_of}"
   }
 }
 
-pub fn late_date(as_of: Date, areas: Map<Text, Area>, workers: Map<Text, Worker>) -> LateDate? {
-  claim (result is none) == ends_by(as_of, areas, workers)
+pub fn late_date(
+  as_of: Date,
+  revisions: [Revision],
+  areas: Map<Text, Area>,
+  workers: Map<Text, Worker>,
+) -> LateDate? {
+  claim (result is none) == ends_by(as_of, revisions, areas, workers)
+
+  if revisions.first_where(revision => as_of < revision.from) is some(revision) {
+    return LateDate { entry: :revision, date: revision.from, as_of }
+  }
 
   for name, area in areas {
     if area.recorded.first_where(reading => as_of < reading.date) is some(reading) {
@@ -50,13 +66,19 @@ pub fn late_date(as_of: Date, areas: Map<Text, Area>, workers: Map<Text, Worker>
   none
 }
 
-// Rule 8: no shift, reading or machine change is dated after `as_of`.
-pub spec fn ends_by(as_of: Date, areas: Map<Text, Area>, workers: Map<Text, Worker>) -> Bool {
-  (every _, area in areas {
-    (every reading in area.recorded { reading.date <= as_of })
-      and (every reading in area.new { reading.date <= as_of })
-      and every change in area.machine_changes { change <= as_of }
-  })
+// Rule 8: no shift, reading, machine change or revision is dated after `as_of`.
+pub spec fn ends_by(
+  as_of: Date,
+  revisions: [Revision],
+  areas: Map<Text, Area>,
+  workers: Map<Text, Worker>,
+) -> Bool {
+  (every revision in revisions { revision.from <= as_of })
+    and (every _, area in areas {
+      (every reading in area.recorded { reading.date <= as_of })
+        and (every reading in area.new { reading.date <= as_of })
+        and every change in area.machine_changes { change <= as_of }
+    })
     and every _, worker in workers {
       every shift in worker.shifts { shift.date <= as_of }
     }

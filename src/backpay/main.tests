@@ -294,3 +294,13 @@ test "a revision after every shift changes nothing, and nor does an empty list" 
       == run_command(options, input: example)
   })
 }
+
+test "a revision after as_of refuses the case" with scenarios {
+  with_tool(() => {
+    input = revised(example_as_of("2026-11-17"), [rise.replace("2026-03-11", "2062-03-11")])
+    run = run_command("", input: input)
+    expect (run.exit_code, run.stdout[..]) == (1, "")
+    expect run.stderr.contains("revision")
+    expect run.stderr.contains("2062-03-11") and run.stderr.contains("2026-11-17")
+  })
+}
