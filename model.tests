@@ -2,11 +2,12 @@
 // small, so that dates often tie, and its levels are 3 dB apart, so that its doses are exact.
 import time { Date }
 import ./backpay { Agreement, Case, correct }
-import ./bands { Allowance, Owed }
-import ./dose { Minutes }
+import ./bands { Allowance, Band, Bands, Owed }
+import ./dose { Formula, Minutes }
 import ./samples { area, march, reading, shift, three_bands, three_db }
 import ./shifts { Shift }
 import ./surveys { Level, Reading }
+import ./terms { Revision }
 import ./workers { Refusal, Worker }
 
 const day_count = 6
@@ -27,6 +28,24 @@ table Paid | cents: Int | rest: Int {
   too_much | 1500       | 90
 }
 
+// `full` is the noise that makes a dose of 100%, where eight hours at 85 dB make 32.
+table Rule   | criterion: Level | threshold: Level | full: Int {
+  usual      | 85               | 0                | 32
+  strict     | 82               | 0                | 16
+  lax        | 88               | 82               | 64
+  from_85_db | 85               | 85               | 32
+}
+
+// The cents and minutes of rest for a dose of 100%, and for 200%.
+table Rates | noisy: (Int, Int) | severe: (Int, Int) {
+  usual     | (500, 20)         | (1200, 60)
+  higher    | (600, 20)         | (1400, 90)
+  lower     | (100, 5)          | (200, 10)
+  flat      | (700, 30)         | (700, 30)
+}
+
+data Revised { rule: Rule?, rates: Rates? }
+
 type Hours = Int where 0 <= it <= 8
 
 data Day { has_change: Bool, recorded: Loudness?, new: Loudness? }
@@ -35,7 +54,13 @@ data Day { has_change: Bool, recorded: Loudness?, new: Loudness? }
 data Diary { days: [Day; day_count], first: Loudness, first_is_lost: Bool }
 
 data Worked { hours: [Hours; 2], paid: Paid }
-data World { diaries: [Diary; 2], rota: [Worked?; day_count], rest_banked: u8 }
+
+data World {
+  diaries: [Diary; 2],
+  rota: [Worked?; day_count],
+  rest_banked: u8,
+  revised: [Revised?; day_count],
+}
 
 fn Diary.recorded(self, day: Int) -> Loudness? {
   if day == 0 and not @first_is_lost { @first } else { @days[day].recorded }
@@ -79,9 +104,32 @@ fn Diary.on_file(self, day: Int) -> Loudness? {
   (try @standing(day, earlier => @recorded(earlier))).0
 }
 
+// Whatever a day's revision leaves out stays as it was the day before.
+fn World.terms(self, day: Int) -> (Rule, Rates) {
+  var rule = Rule.usual, rates = Rates.usual
+  for earlier in 0..=day {
+    revised = @revised[earlier] else continue
+    rule = revised.rule else rule
+    rates = revised.rates else rates
+  }
+
+  (rule, rates)
+}
+
+fn Rule.weight(self, loudness: Loudness?) -> Int {
+  if loudness is some(heard) and heard.level >= @threshold { heard.weight } else { 0 }
+}
+
 // The cents and minutes of rest that a shift earns.
-fn earned(noise: Int) -> (Int, Int) {
-  if noise >= 64 { (1200, 60) } else if noise >= 32 { (500, 20) } else { (0, 0) }
+fn World.earned(self, day: Int, noise: Int) -> (Int, Int) {
+  (rule, rates) = @terms(day)
+  if noise >= 2 * rule.full {
+    rates.severe
+  } else if noise >= rule.full {
+    rates.noisy
+  } else {
+    (0, 0)
+  }
 }
 
 // The cents and minutes of rest that are owed, or none if a shift has no level.
@@ -89,12 +137,15 @@ fn World.owed(self) -> (Int, Int)? {
   var cents = 0, rest = 0
   for day, entry in @rota {
     worked = entry else continue
-    var noise = 0  // Eight hours at 85 dB make 32.
+    rule = @terms(day).0
+    var noise = 0
     for at, diary in @diaries {
-      if worked.hours[at] > 0 { noise += worked.hours[at] * (try diary.loudness(day)).weight }
+      if worked.hours[at] > 0 {
+        noise += worked.hours[at] * rule.weight(try diary.loudness(day))
+      }
     }
 
-    (due, rest_due) = earned(noise)
+    (due, rest_due) = @earned(day, noise)
     if due > worked.paid.cents { cents += due - worked.paid.cents }
     if rest_due > worked.paid.rest { rest += rest_due - worked.paid.rest }
   }
@@ -107,18 +158,21 @@ fn World.blame(self) -> [(Int, Int); 2]? {
   var blame = [(0, 0), (0, 0)]
   for day, entry in @rota {
     worked = entry else continue
+    rule = @terms(day).0
     var noise = 0, noise_on_file = 0, added = [0, 0]
     for at, diary in @diaries {
       if worked.hours[at] == 0 { continue }
-      now = worked.hours[at] * (try diary.loudness(day)).weight
-      before = worked.hours[at] * (diary.on_file(day)?.weight else 0)
+      now = worked.hours[at] * rule.weight(try diary.loudness(day))
+      before = worked.hours[at] * rule.weight(diary.on_file(day))
       noise += now
       noise_on_file += before
-      if now > before { added[at] = ((now - before) * 10_000).ceil_div(32) }
+      if now > before { added[at] = ((now - before) * 10_000).ceil_div(rule.full) }
     }
 
-    cents = max(earned(noise).0 - max(earned(noise_on_file).0, worked.paid.cents), 0)
-    rest = max(earned(noise).1 - max(earned(noise_on_file).1, worked.paid.rest), 0)
+    due = @earned(day, noise)
+    due_on_file = @earned(day, noise_on_file)
+    cents = max(due.0 - max(due_on_file.0, worked.paid.cents), 0)
+    rest = max(due.1 - max(due_on_file.1, worked.paid.rest), 0)
     first = (first_share(cents, added), first_share(rest, added))
     blame[0] = (blame[0].0 + first.0, blame[0].1 + first.1)
     blame[1] = (blame[1].0 + cents - first.0, blame[1].1 + rest - first.1)
@@ -133,6 +187,17 @@ fn first_share(amount: Int, added: [Int; 2]) -> Int {
   (2 * amount * added[0] + added.sum()) / (2 * added.sum())
 }
 
+fn Rule.formula(self) -> Formula {
+  Formula { ..three_db, criterion_level: @criterion, threshold: @threshold }
+}
+
+fn Rates.bands(self) -> Bands {
+  [quiet, noisy, severe] = three_bands else panic("there are three")
+  lower = Band { ..noisy, allowance: Allowance.units(@noisy.0), rest_minutes: @noisy.1 }
+  upper = Band { ..severe, allowance: Allowance.units(@severe.0), rest_minutes: @severe.1 }
+  if self is :flat { [quiet, lower] } else { [quiet, lower, upper] }
+}
+
 fn World.case(self) -> Case {
   agreement = Agreement { formula: three_db, bands: three_bands, rest_day_minutes: 45 }
   var case = Case { agreement, areas: Map(), workers: Map() }
@@ -145,6 +210,16 @@ fn World.case(self) -> Case {
     }
 
     case.areas[names[at]] = area(recorded, new, changes)
+  }
+
+  for day in [4, 1, 5, 0, 2, 3] {
+    revised = @revised[day] else continue
+    if revised.rule is none and revised.rates is none { continue }
+    case.agreement.revisions.push(Revision {
+      from: march(day + 1),
+      formula: revised.rule?.formula(),
+      bands: revised.rates?.bands(),
+    })
   }
 
   var shifts = List<Shift>()
@@ -212,6 +287,18 @@ test "the readings that are reported as outdated are the model's" (world: World)
   reported = correct(case).outdated_readings
   expect reported.map(use => (use.area, use.reading.date, use.first_shift, use.last_shift))
     == expected
+}
+
+test "each shift gets what it would in a case that had only its day's terms" (world: World) {
+  if world.owed() is none { return }
+  var unrevised = world.case()
+  unrevised.agreement.revisions = []
+  for i, corrected in correct(world.case()).workers[0].shifts {
+    (rule, rates) = world.terms(corrected.date.day - 1)
+    unrevised.agreement.formula = rule.formula()
+    unrevised.agreement.bands = rates.bands()
+    expect correct(unrevised).workers[0].shifts[i] == corrected
+  }
 }
 
 test "once a correction has been paid, a second one finds nothing" (world: World) {
