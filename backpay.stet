@@ -1,5 +1,5 @@
 // Corrects workers' noise allowances after a new survey. This is the library's entry point: build a
-// Case, and pass it to `correct`. It reads and writes nothing.
+// Case, and pass it to `correct` or `correct_by_period`. It reads and writes nothing.
 pub module
 
 import json { Json }
@@ -7,13 +7,14 @@ import time { Date }
 import ./bands { Bands, Owed, a_higher_dose_never_earns_less, band_for, total }
 import ./dates { LateDate, ends_by, late_date }
 import ./dose { Formula }
+import ./periods { PeriodLength, PeriodTotal, total_by_period }
 import ./shares { Share, add_up_to, is_total_by_area, total_by_area }
 import ./shifts { Move, Shift, Site, a_louder_shift_has_no_less_dose }
 import ./surveys { Area, Reach, Reading }
 import ./terms { Revisions, Schedule, bands_on, formula_on }
 import ./workers {
   Refusal, RestDayMinutes, Worker, WorkerCorrection, correct_worker,
-  only_remeasured_areas_are_responsible,
+  only_remeasured_areas_are_responsible, periods_of,
 }
 
 pub data Agreement {
@@ -43,8 +44,9 @@ pub data OutdatedReading { area: Text, reading: Reading, first_shift: Date, last
 pub data Correction is Json {
   owed: Owed,
   new_rest_days: Int,
-  owed_already: Owed,   // The part of `owed` that was due on the recorded levels too.
+  owed_already: Owed,  // The part of `owed` that was due on the recorded levels too.
   shares: List<Share>,  // The rest of it, by the areas responsible.
+  periods: List<PeriodTotal>? = none,  // From the earliest, if they were asked for.
   new_readings: List<NewReading>,
   outdated_readings: List<OutdatedReading>,
   workers: List<WorkerCorrection>,
@@ -173,6 +175,20 @@ pub fn correct(case: Case) -> Correction fails LateDate | Refusal {
     outdated_readings: outdated_readings(workers),
     workers,
   }
+}
+
+// The same as `correct`, with the `periods` of the case and of each worker filled in.
+pub fn correct_by_period(case: Case, length: PeriodLength) -> Correction fails LateDate | Refusal {
+  var correction = correct(case)
+  banked = case.workers.map((_, worker) => worker.rest_banked)
+  rest_day = case.agreement.rest_day_minutes
+  for i, edit worker in correction.workers {
+    worker.periods = periods_of(worker.shifts, length, banked[i], rest_day)
+  }
+
+  correction.periods =
+    total_by_period(correction.workers.flat_map(worker => worker.periods else []))
+  correction
 }
 
 // What the case's shifts are judged by.

@@ -1,6 +1,10 @@
-import ./bands { Band }
-import ./samples { area, factory, march, reading, share, shift, three_bands, three_db }
+import ./bands { Allowance, Band }
+import ./dose { Minutes }
+import ./samples {
+  area, factory, higher_bands, march, reading, share, shift, three_bands, three_db,
+}
 import ./surveys { Level, Readings }
+import ./terms { Revision }
 
 const agreement = Agreement { formula: three_db, bands: three_bands, rest_day_minutes: 120 }
 
@@ -132,4 +136,48 @@ test "a record doesn't reach back over an earlier reading of the same machinery"
   expect levels(correction) == [80, 80, 80, 91, 91]
   expect correction.owed == Owed { pay: 24, rest_minutes: 120 }
   expect correction.outdated_readings.is_empty()
+}
+
+fn weld_shift(day: Str, paid: Allowance = 0, rest_credited: Minutes = 0) -> Shift {
+  Shift { ..shift(1, [("weld", 480)], paid, rest_credited), date: date(day) }
+}
+
+fn rows(periods: List<PeriodTotal>?) -> List<Text> {
+  (periods else panic("they were asked for")).map(total => {
+    "{total.period} {total.owed.pay} {total.owed.rest_minutes} {total.new_rest_days}"
+  })
+}
+
+test "a rest day belongs to the period that completes it, however the shifts are listed" {
+  var shifts = ["2026-05-01", "2025-12-31", "2026-02-28", "2026-01-01"].map(day => weld_shift(day))
+  if each(false, true) { shifts.reverse() }
+  var case = case_of([("Ann", Worker { shifts, rest_banked: 250 })])
+  case.areas["weld"] = area([], [reading(20, 88)], [])
+  case.agreement.revisions = [Revision { from: date("2026-02-01"), bands: higher_bands }]
+  expect rows(correct_by_period(case, :month).workers[0].periods)
+    == ["2025-12 12.00 60 0", "2026-01 12.00 60 1", "2026-02 14.00 90 0", "2026-05 14.00 90 1"]
+  expect rows(correct_by_period(case, :year).workers[0].periods)
+    == ["2025 12.00 60 0", "2026 40.00 240 2"]
+}
+
+test "a period is listed for pay alone or rest alone, but not for nothing" {
+  correction = correct_by_period(
+    case_of([
+      (
+        "Ann",
+        Worker { shifts: [weld_shift("2026-06-01", 12, 0), weld_shift("2026-07-01", 12, 60)] },
+      ),
+      ("Bo", Worker { shifts: [weld_shift("2026-05-01", 0, 60)] }),
+      ("Cy", Worker { shifts: [weld_shift("2026-08-01", 20, 90)], rest_banked: 500 }),
+    ]),
+    :month,
+  )
+  expect rows(correction.periods) == ["2026-05 12.00 0 0", "2026-06 0.00 60 0"]
+  expect correction.workers.map(worker => rows(worker.periods).size) == [1, 1, 0]
+}
+
+test "workers' rest isn't pooled in a period either" {
+  worker = Worker { shifts: [weld_shift("2026-06-01")] }
+  expect rows(correct_by_period(case_of([("Ann", worker), ("Bo", worker)]), :year).periods)
+    == ["2026 24.00 120 0"]
 }

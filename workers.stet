@@ -4,6 +4,7 @@ pub module
 import time { Date }
 import ./bands { Owed, total }
 import ./dose { Minutes }
+import ./periods { PeriodLength, PeriodTotal, total_by_period }
 import ./shares { Share, add_up_to, is_total_by_area, total_by_area }
 import ./shifts { MissingLevel, Shift, ShiftCorrection, Site }
 
@@ -19,8 +20,9 @@ pub data WorkerCorrection {
   owed: Owed,
   new_rest_days: Int,
   minutes_toward_next_rest_day: Int,
-  owed_already: Owed,   // The part of `owed` that was due on the recorded levels too.
+  owed_already: Owed,  // The part of `owed` that was due on the recorded levels too.
   shares: List<Share>,  // The rest of it, by the areas responsible.
+  periods: List<PeriodTotal>? = none,  // From the earliest, if they were asked for.
   shifts: List<ShiftCorrection>,
 }
 
@@ -76,6 +78,35 @@ pub fn correct_worker(
     owed_already: total(shifts.map(shift => shift.owed_already)),
     shares: total_by_area(shifts.flat_map(shift => shift.shares)),
     shifts,
+  }
+}
+
+// The periods for which a worker's shifts are owed something, from the earliest.
+pub fn periods_of(
+  shifts: [ShiftCorrection],
+  length: PeriodLength,
+  rest_banked: Size,
+  rest_day: RestDayMinutes,
+) -> List<PeriodTotal> {
+  var periods = total_by_period(shifts.filter_map(shift => part_for(shift, length)))
+  var rest: Int = rest_banked
+  for edit period in periods {
+    period.new_rest_days = (rest + period.owed.rest_minutes) / rest_day - rest / rest_day
+    rest += period.owed.rest_minutes
+  }
+
+  periods
+}
+
+// Rest days can't be counted until the periods are in order, so a shift's part has none.
+fn part_for(shift: ShiftCorrection, length: PeriodLength) -> PeriodTotal? {
+  if shift.owed == Owed {} { return none }
+  PeriodTotal {
+    period: length.period_of(shift.date),
+    owed: shift.owed,
+    new_rest_days: 0,
+    owed_already: shift.owed_already,
+    shares: shift.shares,
   }
 }
 
