@@ -36,6 +36,9 @@ expect_text err 'no such file or folder'
 expect_exit 2 "$PROGRAM" --shift-list case.json
 expect_text err 'unknown option'
 
+expect_exit 2 "$PROGRAM" --by week case.json
+expect_text err month
+
 # Not every system has a device that's always full.
 if [ -c /dev/full ]; then
   expect_exit 3 sh -c '"$PROGRAM" case.json > /dev/full'

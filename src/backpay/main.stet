@@ -1,4 +1,4 @@
-// backpay [--shifts | --json] [FILE]
+// backpay [--shifts | --json] [--by month|year] [FILE]
 //
 // Reads a case as JSON, has the library correct it, and prints the result.
 import backpay { Case, Correction }
@@ -6,17 +6,19 @@ import cli
 import io
 import json
 import system
+import backpay/periods { PeriodLength }
 import ./report
 
 // Works out the noise allowances and rest days that are owed after a new survey.
 data Options {
-  file: cli.File?,     // the case, as JSON. Without it, standard input is read
-  lists_shifts: Bool,  // list every shift after the summary
-  prints_json: Bool,   // print the whole correction as JSON, with every shift
+  file: cli.File?,               // the case, as JSON. Without it, standard input is read
+  lists_shifts: Bool,            // list every shift after the summary
+  prints_json: Bool,             // print the whole correction as JSON, with every shift
+  period_length: PeriodLength?,  // also divide what's owed into calendar periods
 }
 
 Options is cli.Cli {
-  file as "FILE", lists_shifts as "--shifts", prints_json as "--json"
+  file as "FILE", lists_shifts as "--shifts", prints_json as "--json", period_length as "--by"
 }
 
 // The ways that a run can fail. Each one holds the message for the user.
@@ -35,9 +37,14 @@ fn format_correction(correction: Correction, options: Options) -> Text {
   if options.lists_shifts { summary + "\n" + report.shifts(correction) } else { summary }
 }
 
+fn correct(case: Case, options: Options) -> Correction {
+  length = options.period_length else return backpay.correct(case)
+  backpay.correct_by_period(case, length)
+}
+
 fn run(options: Options) {
   case = read_case(options.file)
-  correction = backpay.correct(case) catch refusal { fail Failure.refused("{refusal}") }
+  correction = correct(case, options) catch refusal { fail Failure.refused("{refusal}") }
   output = format_correction(correction, options)
   io.with_stdout(print => print(output)) catch e {
     fail Failure.write_failed("the output is incomplete: {e.text()}")

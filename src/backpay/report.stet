@@ -2,10 +2,13 @@
 import backpay { Correction }
 import unicode { Align, format_table }
 import backpay/bands { Owed }
+import backpay/periods { PeriodTotal }
 import backpay/surveys { Reach }
 
 pub fn summary(correction: Correction) -> Text {
-  var sections: List<Text> = [new_readings(correction), workers(correction), areas(correction)]
+  var sections: List<Text> = [new_readings(correction), workers(correction)]
+  if correction.periods is not none { sections.push(periods(correction)) }
+  sections.push(areas(correction))
   if not correction.outdated_readings.is_empty() { sections.push(outdated_readings(correction)) }
   sections.join("\n")
 }
@@ -35,6 +38,19 @@ fn workers(correction: Correction) -> Text {
 
   rows.push(owed_row("Total", correction.owed) + ["{correction.new_rest_days}"])
   section("Owed", rows, [:left, :right, :right, :right])
+}
+
+fn periods(correction: Correction) -> Text {
+  var rows: List<List<Text>> = [["Worker", "Period", "Back pay", "Rest minutes", "New rest days"]]
+  for worker in correction.workers { rows.append(period_rows(worker.name, worker.periods)) }
+  rows.append(period_rows("Total", correction.periods))
+  section("Owed by period", rows, [:left, :left, :right, :right, :right])
+}
+
+fn period_rows(label: Str, totals: List<PeriodTotal>?) -> List<List<Text>> {
+  (totals else panic("a case that has periods has them for each worker")).map(total => {
+    [label] + owed_row("{total.period}", total.owed) + ["{total.new_rest_days}"]
+  })
 }
 
 fn areas(correction: Correction) -> Text {
