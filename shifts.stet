@@ -296,4 +296,8 @@ pub proof fn a_louder_shift_has_no_less_dose(
   }
 
   a_louder_move_adds_energy(site, before.date, was.stays, now.stays, move)
+  meter = site.meter_on(before.date)
+  prove was.is_measured_by(meter)
+  prove now.is_measured_by(meter)
+  prove was.stays.sum(stay => stay.energy(meter)) <= now.stays.sum(stay => stay.energy(meter))
 }

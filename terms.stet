@@ -1,6 +1,8 @@
 // Decides which formula and bands were in force on a given day.
 pub module
 
+part proofs/terms
+
 import time { Date }
 import ./bands { Bands }
 import ./dose { Formula, Meter }
@@ -19,12 +21,25 @@ pub type Revisions = List<Revision>
 pub data Terms { meter: Meter, bands: Bands }
 
 // An agreement's terms for every day, made ready to judge many shifts.
-pub type Schedule { first: Terms, revised: List<RevisedTerms> }  // From the earliest.
+pub type Schedule { first: Terms, revised: List<RevisedTerms> }
+  claim every i in 0..@revised.size {
+    every j in 0..i { @revised[j].from <= @revised[i].from }
+  }
 
 data RevisedTerms { from: Date, terms: Terms }
 
 pub fn Schedule.new(formula: Formula, bands: Bands, revisions: Revisions = []) -> Schedule {
-  revised = revisions.sorted_by(revision => revision.from).map(revision => RevisedTerms {
+  claim every day: Date {
+    result.on(day).meter == Meter.new(formula_on(day, formula, revisions))
+  }
+
+  claim every day: Date {
+    result.on(day).meter.formula == formula_on(day, formula, revisions)
+  }
+
+  claim every day: Date { result.on(day).bands == bands_on(day, bands, revisions) }
+
+  var revised = revisions.map(revision => RevisedTerms {
     from: revision.from,
     terms: Terms {
       meter: Meter.new(formula_on(revision.from, formula, revisions)),
@@ -32,7 +47,39 @@ pub fn Schedule.new(formula: Formula, bands: Bands, revisions: Revisions = []) -
     },
   })
 
-  Schedule { first: Terms { meter: Meter.new(formula), bands }, revised }
+  revised.sort_by(entry => entry.from)
+  prove every revision in revisions { revised.any(entry => entry.from == revision.from) }
+  schedule = Schedule { first: Terms { meter: Meter.new(formula), bands }, revised }
+  prove every entry in schedule.revised {
+    entry.terms.meter == Meter.new(formula_on(entry.from, formula, revisions))
+  }
+
+  prove every entry in schedule.revised {
+    entry.terms.meter.formula == formula_on(entry.from, formula, revisions)
+      and entry.terms.bands == bands_on(entry.from, bands, revisions)
+  }
+
+  prove every day: Date {
+    schedule.on(day).meter.formula == formula_on(day, formula, revisions)
+      and schedule.on(day).bands == bands_on(day, bands, revisions)
+  } by {
+    terms_last_until_revised(schedule, formula, bands, revisions, day)
+  }
+
+  prove every day: Date {
+    schedule.on(day) == schedule.first
+      or schedule.revised.any(entry => entry.terms == schedule.on(day))
+  }
+
+  prove every entry in schedule.revised {
+    entry.terms.meter == Meter.new(entry.terms.meter.formula)
+  }
+
+  prove every day: Date {
+    schedule.on(day).meter == Meter.new(schedule.on(day).meter.formula)
+  }
+
+  schedule
 }
 
 pub fn Schedule.on(self, day: Date) -> read Terms {
@@ -42,12 +89,40 @@ pub fn Schedule.on(self, day: Date) -> read Terms {
 
 // The last formula that a revision had given by a day, or else the agreement's `own`.
 pub fn formula_on(day: Date, own: Formula, revisions: Revisions) -> Formula {
+  claim if revisions.all(revision => revision.formula is none or day < revision.from) {
+    result == own
+  }
+
+  claim every revision in revisions {
+    if revision.formula is some(formula)
+        and revision.from <= day
+        and revisions.all(
+          other => other.formula is none or other.from <= revision.from or day < other.from
+        ) {
+      result == formula
+    }
+  }
+
   given = revisions.filter(revision => revision.from <= day and revision.formula is not none)
   given.max_by(revision => revision.from)?.formula else own
 }
 
 // And the same for the bands.
 pub fn bands_on(day: Date, own: Bands, revisions: Revisions) -> Bands {
+  claim if revisions.all(revision => revision.bands is none or day < revision.from) {
+    result == own
+  }
+
+  claim every revision in revisions {
+    if revision.bands is some(bands)
+        and revision.from <= day
+        and revisions.all(
+          other => other.bands is none or other.from <= revision.from or day < other.from
+        ) {
+      result == bands
+    }
+  }
+
   given = revisions.filter(revision => revision.from <= day and revision.bands is not none)
   given.max_by(revision => revision.from)?.bands else own
 }
