@@ -6,10 +6,10 @@ import json { Json }
 import time { Date }
 import ./bands { Bands, Owed, a_higher_dose_never_earns_less, band_for, total }
 import ./dates { LateDate, ends_by, late_date }
-import ./dose { Formula }
+import ./dose { Formula, Meter }
 import ./periods { PeriodLength, PeriodTotal, total_by_period }
 import ./shares { Share, add_up_to, is_total_by_area, total_by_area }
-import ./shifts { Move, Shift, Site, a_louder_shift_has_no_less_dose }
+import ./shifts { Move, Shift, Site, a_louder_shift_has_no_less_dose, only_its_days_terms_matter }
 import ./surveys { Area, Reach, Reading }
 import ./terms { Revisions, Schedule, bands_on, formula_on }
 import ./workers {
@@ -66,6 +66,14 @@ pub fn correct(case: Case) -> Correction fails LateDate | Refusal {
     result.workers.size == case.workers.size and every i, entry in case.workers.entry_list() {
       result.workers[i].name == entry.key
         and result.workers[i].corrects(entry.value, case.site(), case.agreement.rest_day_minutes)
+    }
+  }
+
+  claim if succeeds {
+    every i, entry in case.workers.entry_list() {
+      every j, shift in entry.value.shifts {
+        result.workers[i].shifts[j] == case.site().correct_shift(shift)
+      }
     }
   }
 
@@ -198,6 +206,10 @@ pub fn Case.site(self) -> Site {
   }
 
   claim every day: Date { result.schedule.on(day).bands == @agreement.bands_on(day) }
+  claim every day: Date {
+    result.schedule.on(day).meter == Meter.new(@agreement.formula_on(day))
+  }
+
   claim identical(result.areas, @areas)
 
   schedule = Schedule.new(@agreement.formula, @agreement.bands, @agreement.revisions)
@@ -321,6 +333,36 @@ pub proof fn more_time_in_a_louder_area(
     now = two.workers[other.worker].shifts[other.shift]
     a_louder_shift_has_no_less_dose(first.site(), before, after, move, was, now)
     a_higher_dose_never_earns_less(first.agreement.bands_on(before.date), was.dose, now.dose)
+  }
+}
+
+// Rule 9: a shift gets just what it would in a case that had only the terms in force on its date.
+// That case may have any other shifts, or none.
+pub proof fn a_shift_gets_the_terms_of_its_day(
+  case: Case,
+  unrevised: Case,
+  at: Position,
+  other: Position,
+) {
+  require unrevised.agreement.revisions.is_empty(), identical(case.areas, unrevised.areas)
+  require case.shift_at(at) is some(shift)
+    and unrevised.shift_at(other) is some(same)
+    and identical(shift, same)
+    and unrevised.agreement.formula == case.agreement.formula_on(shift.date)
+    and unrevised.agreement.bands == case.agreement.bands_on(shift.date)
+
+  claim if correct(case) returns one and correct(unrevised) returns two {
+    one.workers[at.worker].shifts[at.shift] == two.workers[other.worker].shifts[other.shift]
+  }
+
+  shift = case.shift_at(at) else return
+  if correct(case) returns one and correct(unrevised) returns two {
+    prove unrevised.agreement.formula_on(shift.date) == unrevised.agreement.formula
+    prove unrevised.agreement.bands_on(shift.date) == unrevised.agreement.bands
+    prove case.site().schedule.on(shift.date) == unrevised.site().schedule.on(shift.date)
+    prove one.workers[at.worker].shifts[at.shift] == case.site().correct_shift(shift)
+    prove two.workers[other.worker].shifts[other.shift] == unrevised.site().correct_shift(shift)
+    only_its_days_terms_matter(case.site(), unrevised.site(), shift)
   }
 }
 

@@ -301,3 +301,19 @@ pub proof fn a_louder_shift_has_no_less_dose(
   prove now.is_measured_by(meter)
   prove was.stays.sum(stay => stay.energy(meter)) <= now.stays.sum(stay => stay.energy(meter))
 }
+
+// Rule 9, for two sites that agree on a shift's date.
+pub proof fn only_its_days_terms_matter(first: Site, second: Site, shift: Shift) {
+  require identical(first.areas, second.areas)
+  require first.schedule.on(shift.date) == second.schedule.on(shift.date)
+
+  claim if first.correct_shift(shift) returns one and second.correct_shift(shift) returns two {
+    one == two
+  }
+
+  if first.correct_shift(shift) returns one and second.correct_shift(shift) returns two {
+    prove first.are_stays_of(shift, one.stays) and second.are_stays_of(shift, two.stays)
+    prove every i, stay in one.stays { stay == two.stays[i] }
+    prove one.stays == two.stays
+  }
+}
