@@ -127,11 +127,11 @@ spec fn has_each_area_once(shares: [Share]) -> Bool {
 }
 
 // In cents.
-spec fn pay_for(shares: [Share], area: Str) -> Int {
+pub spec fn pay_for(shares: [Share], area: Str) -> Int {
   shares.sum(share => if share.area == area { share.owed.pay.units } else { 0 })
 }
 
-spec fn rest_for(shares: [Share], area: Str) -> Int {
+pub spec fn rest_for(shares: [Share], area: Str) -> Int {
   shares.sum(share => if share.area == area { share.owed.rest_minutes } else { 0 })
 }
 
