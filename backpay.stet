@@ -7,14 +7,16 @@ import time { Date }
 import ./bands { Bands, Owed, a_higher_dose_never_earns_less, band_for, total }
 import ./dates { LateDate, ends_by, late_date }
 import ./dose { Formula, Meter }
-import ./periods { PeriodLength, PeriodTotal, total_by_period }
+import ./periods {
+  Figure, PeriodLength, PeriodTotal, figures_add_up, is_total_by_period, total_by_period,
+}
 import ./shares { Share, add_up_to, is_total_by_area, total_by_area }
 import ./shifts { Move, Shift, Site, a_louder_shift_has_no_less_dose, only_its_days_terms_matter }
 import ./surveys { Area, Reach, Reading }
 import ./terms { Revisions, Schedule, bands_on, formula_on }
 import ./workers {
   Refusal, RestDayMinutes, Worker, WorkerCorrection, correct_worker,
-  only_remeasured_areas_are_responsible, periods_of,
+  only_remeasured_areas_are_responsible, periods_add_up,
 }
 
 pub data Agreement {
@@ -187,16 +189,85 @@ pub fn correct(case: Case) -> Correction fails LateDate | Refusal {
 
 // The same as `correct`, with the `periods` of the case and of each worker filled in.
 pub fn correct_by_period(case: Case, length: PeriodLength) -> Correction fails LateDate | Refusal {
-  var correction = correct(case)
-  banked = case.workers.map((_, worker) => worker.rest_banked)
-  rest_day = case.agreement.rest_day_minutes
-  for i, edit worker in correction.workers {
-    worker.periods = periods_of(worker.shifts, length, banked[i], rest_day)
+  // Rule 11.
+  claim if succeeds { result.only_adds_periods_to(correct(case)) }
+  claim if correct(case) returns _ { succeeds }
+
+  claim if succeeds {
+    every i, entry in case.workers.entry_list() {
+      result.workers[i].is_divided(length, entry.value, case.agreement.rest_day_minutes)
+    }
   }
 
-  correction.periods =
-    total_by_period(correction.workers.flat_map(worker => worker.periods else []))
+  claim if succeeds { result.totals_its_workers_periods() }
+
+  var correction = correct(case)
+  spec plain = correction
+  banked = case.workers.map((_, worker) => worker.rest_banked)
+  rest_day = case.agreement.rest_day_minutes
+  spec entries = case.workers.entry_list()
+  prove every i, worker in plain.workers {
+    worker.corrects(entries[i].value, case.site(), rest_day)
+  }
+
+  prove every i, worker in plain.workers {
+    every j, shift in worker.shifts { shift.has_no_part_of_nothing() }
+  } by {
+    prove shift.corrects(entries[i].value.shifts[j], case.site())
+  }
+
+  for i, edit worker in correction.workers {
+    invariant correction.only_adds_periods_to(plain)
+    invariant every done in 0..i {
+      correction.workers[done].is_divided(length, entries[done].value, rest_day)
+    }
+
+    periods = worker.divide(length, banked[i], rest_day)
+    prove every figure: Figure {
+      periods.sum(sum => sum.amount(figure)) == worker.amount(figure)
+    } by {
+      periods_add_up(plain.workers[i], entries[i].value, case.site(), rest_day, periods, figure)
+    }
+
+    worker.periods = periods
+  }
+
+  parts = correction.workers.flat_map(worker => worker.periods else [])
+  prove correction.totals_its_workers()
+  prove every worker in correction.workers {
+    every figure: Figure {
+      (worker.periods else []).sum(sum => sum.amount(figure)) == worker.amount(figure)
+    }
+  }
+
+  prove every figure: Figure {
+    parts.sum(part => part.amount(figure)) == correction.amount(figure)
+  } by {
+    workers_periods_add_up(correction.workers, figure)
+    figures_are_the_workers(correction, figure)
+  }
+
+  correction.periods = total_by_period(parts)
   correction
+}
+
+pub spec fn Correction.only_adds_periods_to(self, plain: Correction) -> Bool {
+  self == Correction { ..plain, periods: @periods, workers: @workers }
+    and @workers.size == plain.workers.size
+    and every i, worker in @workers {
+      worker == WorkerCorrection { ..plain.workers[i], periods: worker.periods }
+    }
+}
+
+// Each of the case's periods is the sum of the workers' own. The last part is rule 10.
+pub spec fn Correction.totals_its_workers_periods(self) -> Bool {
+  @periods is some(periods)
+    and is_total_by_period(periods, @workers.flat_map(worker => worker.periods else []))
+    and every figure: Figure { periods.sum(sum => sum.amount(figure)) == @amount(figure) }
+}
+
+pub spec fn Correction.amount(self, figure: Figure) -> Int {
+  figure.among(@owed, @new_rest_days, @owed_already, @shares)
 }
 
 // What the case's shifts are judged by.
@@ -378,4 +449,37 @@ proof fn workers_add_up(workers: [WorkerCorrection]) {
     == workers.sum(worker => worker.owed.rest_minutes)
 
   if workers.size > 0 { workers_add_up(workers[..workers.size - 1]) }
+}
+
+proof fn workers_periods_add_up(workers: [WorkerCorrection], figure: Figure) {
+  require every worker in workers {
+    (worker.periods else []).sum(sum => sum.amount(figure)) == worker.amount(figure)
+  }
+
+  claim workers.flat_map(worker => worker.periods else []).sum(part => part.amount(figure))
+    == workers.sum(worker => worker.amount(figure))
+
+  if workers.size > 0 { workers_periods_add_up(workers[..workers.size - 1], figure) }
+}
+
+proof fn figures_are_the_workers(correction: Correction, figure: Figure) {
+  require correction.totals_its_workers()
+
+  claim correction.workers.sum(worker => worker.amount(figure)) == correction.amount(figure)
+
+  workers = correction.workers
+  figures_add_up(
+    workers,
+    worker => worker.owed,
+    worker => worker.new_rest_days,
+    worker => worker.owed_already,
+    worker => worker.shares,
+    figure,
+  )
+  prove workers.sum(worker => worker.amount(figure)) == workers.sum(
+    worker => figure.among(worker.owed, worker.new_rest_days, worker.owed_already, worker.shares)
+  )
+  prove workers.sum(worker => worker.amount(figure)) == correction.amount(figure) by {
+    cases figure
+  }
 }

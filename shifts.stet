@@ -6,6 +6,7 @@ part proofs/shifts
 import time { Date }
 import ./bands { Allowance, Band, Bands, Owed, band_for }
 import ./dose { Dose, Exposure, Meter, Minutes }
+import ./periods { Figure }
 import ./shares { Cause, Share, add_up_to, is_in_proportion, share_out }
 import ./surveys { Area, Reading }
 import ./terms { Schedule }
@@ -130,6 +131,15 @@ pub spec fn ShiftCorrection.is_accounted_for(self) -> Bool {
   add_up_to(@owed, @owed_already, @shares) and every share in @shares {
     @stays.any(stay => stay.area == share.area and stay.was_louder())
   }
+}
+
+pub spec fn ShiftCorrection.has_no_part_of_nothing(self) -> Bool {
+  if @owed == Owed {} { @owed_already == Owed {} and @shares.is_empty() }
+}
+
+// A shift completes no rest day by itself.
+pub spec fn ShiftCorrection.amount(self, figure: Figure) -> Int {
+  figure.among(@owed, 0, @owed_already, @shares)
 }
 
 // Each area that added to the dose has one share, in proportion to what it added.

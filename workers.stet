@@ -4,7 +4,10 @@ pub module
 import time { Date }
 import ./bands { Owed, total }
 import ./dose { Minutes }
-import ./periods { PeriodLength, PeriodTotal, total_by_period }
+import ./periods {
+  Figure, Period, PeriodLength, PeriodTotal, amount_in, are_in_order, figures_add_up,
+  total_by_period,
+}
 import ./shares { Share, add_up_to, is_total_by_area, total_by_area }
 import ./shifts { MissingLevel, Shift, ShiftCorrection, Site }
 
@@ -81,21 +84,60 @@ pub fn correct_worker(
   }
 }
 
-// The periods for which a worker's shifts are owed something, from the earliest.
-pub fn periods_of(
-  shifts: [ShiftCorrection],
+// The periods for which a worker is owed something, from the earliest.
+pub fn WorkerCorrection.divide(
+  self,
   length: PeriodLength,
   rest_banked: Size,
   rest_day: RestDayMinutes,
 ) -> List<PeriodTotal> {
-  var periods = total_by_period(shifts.filter_map(shift => part_for(shift, length)))
-  var rest: Int = rest_banked
-  for edit period in periods {
-    period.new_rest_days = (rest + period.owed.rest_minutes) / rest_day - rest / rest_day
-    rest += period.owed.rest_minutes
+  proved require every shift in @shifts { shift.has_no_part_of_nothing() }
+
+  claim are_periods_of(result, @shifts, length)
+  claim count_days_in_order(result, rest_banked, rest_day)
+  claim every figure: Figure {
+    figure is :rest_days
+      or result.sum(sum => sum.amount(figure)) == @shifts.sum(shift => shift.amount(figure))
+  }
+
+  parts = @shifts.filter_map(shift => part_for(shift, length))
+  prove every figure: Figure {
+    parts.sum(part => part.amount(figure)) == @shifts.sum(shift => shift.amount(figure))
+  }
+
+  prove every period: Period {
+    every figure: Figure {
+      amount_in(parts, period, figure) == amount_for(@shifts, length, period, figure)
+    }
+  }
+
+  var periods = total_by_period(parts)
+  spec uncounted = periods
+  prove are_periods_of(uncounted, @shifts, length)
+  count_rest_days(edit periods, rest_banked, rest_day)
+  prove every i, sum in periods {
+    sum.period == uncounted[i].period and every figure: Figure {
+      figure is :rest_days or sum.amount(figure) == uncounted[i].amount(figure)
+    }
   }
 
   periods
+}
+
+fn count_rest_days(edit periods: List<PeriodTotal>, rest_banked: Size, rest_day: RestDayMinutes) {
+  claim count_days_in_order(periods, rest_banked, rest_day)
+  claim periods.size == (old periods).size and every i, sum in periods {
+    sum == PeriodTotal { ..(old periods)[i], new_rest_days: sum.new_rest_days }
+  }
+
+  var rest: Int = rest_banked
+  for at, edit period in periods {
+    invariant rest == rest_banked + periods[..at].sum(sum => sum.owed.rest_minutes)
+    invariant count_days_in_order(periods[..at], rest_banked, rest_day)
+
+    period.new_rest_days = (rest + period.owed.rest_minutes) / rest_day - rest / rest_day
+    rest += period.owed.rest_minutes
+  }
 }
 
 // Rest days can't be counted until the periods are in order, so a shift's part has none.
@@ -108,6 +150,51 @@ fn part_for(shift: ShiftCorrection, length: PeriodLength) -> PeriodTotal? {
     owed_already: shift.owed_already,
     shares: shift.shares,
   }
+}
+
+// Just the periods in which a shift is owed something are listed, each with the sum of its shifts.
+pub spec fn are_periods_of(
+  periods: [PeriodTotal],
+  shifts: [ShiftCorrection],
+  length: PeriodLength,
+) -> Bool {
+  are_in_order(periods)
+    and (every shift in shifts {
+      shift.owed == Owed {} or periods.any(sum => sum.period == length.period_of(shift.date))
+    })
+    and (every sum in periods {
+      shifts.any(shift => shift.owed != Owed {} and sum.period == length.period_of(shift.date))
+    })
+    and every sum in periods {
+      every figure: Figure {
+        figure is :rest_days or sum.amount(figure) == amount_for(shifts, length, sum.period, figure)
+      }
+    }
+}
+
+spec fn amount_for(
+  shifts: [ShiftCorrection],
+  length: PeriodLength,
+  period: Period,
+  figure: Figure,
+) -> Int {
+  shifts.sum(shift => if length.period_of(shift.date) == period { shift.amount(figure) } else { 0 })
+}
+
+// By the end of each period, the new days are those that the new minutes so far have completed.
+pub spec fn count_days_in_order(
+  periods: [PeriodTotal],
+  rest_banked: Size,
+  rest_day: RestDayMinutes,
+) -> Bool {
+  every end in 0..=periods.size {
+    rest_banked / rest_day + periods[..end].sum(sum => sum.new_rest_days)
+      == (rest_banked + periods[..end].sum(sum => sum.owed.rest_minutes)) / rest_day
+  }
+}
+
+pub spec fn WorkerCorrection.amount(self, figure: Figure) -> Int {
+  figure.among(@owed, @new_rest_days, @owed_already, @shares)
 }
 
 pub spec fn Worker.can_be_corrected(self, site: Site) -> Bool {
@@ -126,6 +213,19 @@ pub spec fn WorkerCorrection.corrects(
     and @counts_rest_days(worker, rest_day)
     and @totals_its_shifts()
     and add_up_to(@owed, @owed_already, @shares)
+}
+
+// All that holds of a worker's periods. The last part is rule 10.
+pub spec fn WorkerCorrection.is_divided(
+  self,
+  length: PeriodLength,
+  worker: Worker,
+  rest_day: RestDayMinutes,
+) -> Bool {
+  @periods is some(periods)
+    and are_periods_of(periods, @shifts, length)
+    and count_days_in_order(periods, worker.rest_banked, rest_day)
+    and every figure: Figure { periods.sum(sum => sum.amount(figure)) == @amount(figure) }
 }
 
 // Only days that the new minutes complete are new, and no minute is lost between days.
@@ -228,4 +328,45 @@ pub proof fn only_remeasured_areas_are_responsible(
       if stay.was_louder() { site.has_new_reading(stay.area) }
     }
   }
+}
+
+// Rule 10 for one worker: periods that have all of the shifts and all of the rest days add up.
+pub proof fn periods_add_up(
+  corrected: WorkerCorrection,
+  worker: Worker,
+  site: Site,
+  rest_day: RestDayMinutes,
+  periods: [PeriodTotal],
+  figure: Figure,
+) {
+  require corrected.corrects(worker, site, rest_day)
+  require count_days_in_order(periods, worker.rest_banked, rest_day)
+  require every other: Figure {
+    other is :rest_days
+      or periods.sum(sum => sum.amount(other)) == corrected.shifts.sum(shift => shift.amount(other))
+  }
+
+  claim periods.sum(sum => sum.amount(figure)) == corrected.amount(figure)
+
+  shifts = corrected.shifts
+  if figure is :rest_days {
+    prove periods.sum(sum => sum.amount(:rest_minutes))
+      == shifts.sum(shift => shift.amount(:rest_minutes))
+    prove periods.sum(sum => sum.owed.rest_minutes) == corrected.owed.rest_minutes
+    prove periods[..periods.size] == periods
+    prove periods.sum(sum => sum.new_rest_days) == corrected.new_rest_days
+    return
+  }
+
+  figures_add_up(
+    shifts,
+    shift => shift.owed,
+    _ => 0,
+    shift => shift.owed_already,
+    shift => shift.shares,
+    figure,
+  )
+  prove shifts.sum(shift => shift.amount(figure))
+    == shifts.sum(shift => figure.among(shift.owed, 0, shift.owed_already, shift.shares))
+  prove shifts.sum(shift => shift.amount(figure)) == corrected.amount(figure) by { cases figure }
 }
