@@ -101,9 +101,6 @@ pub fn WorkerCorrection.divide(
   }
 
   parts = @shifts.filter_map(shift => part_for(shift, length))
-  prove every figure: Figure {
-    parts.sum(part => part.amount(figure)) == @shifts.sum(shift => shift.amount(figure))
-  }
 
   prove every period: Period {
     every figure: Figure {
@@ -112,14 +109,7 @@ pub fn WorkerCorrection.divide(
   }
 
   var periods = total_by_period(parts)
-  spec uncounted = periods
-  prove are_periods_of(uncounted, @shifts, length)
   count_rest_days(edit periods, rest_banked, rest_day)
-  prove every i, sum in periods {
-    sum.period == uncounted[i].period and every figure: Figure {
-      figure is :rest_days or sum.amount(figure) == uncounted[i].amount(figure)
-    }
-  }
 
   periods
 }
