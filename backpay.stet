@@ -207,10 +207,6 @@ pub fn correct_by_period(case: Case, length: PeriodLength) -> Correction fails L
   rest_day = case.agreement.rest_day_minutes
   spec entries = case.workers.entry_list()
   prove every i, worker in plain.workers {
-    worker.corrects(entries[i].value, case.site(), rest_day)
-  }
-
-  prove every i, worker in plain.workers {
     every j, shift in worker.shifts { shift.has_no_part_of_nothing() }
   } by {
     prove shift.corrects(entries[i].value.shifts[j], case.site())
@@ -233,13 +229,6 @@ pub fn correct_by_period(case: Case, length: PeriodLength) -> Correction fails L
   }
 
   parts = correction.workers.flat_map(worker => worker.periods else [])
-  prove correction.totals_its_workers()
-  prove every worker in correction.workers {
-    every figure: Figure {
-      (worker.periods else []).sum(sum => sum.amount(figure)) == worker.amount(figure)
-    }
-  }
-
   prove every figure: Figure {
     parts.sum(part => part.amount(figure)) == correction.amount(figure)
   } by {

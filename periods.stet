@@ -113,13 +113,6 @@ pub fn total_by_period(parts: [PeriodTotal]) -> List<PeriodTotal> {
 
   groups = parts.group_by(part => part.period)
   var totals = groups.entry_list().map(group => add_up(group.key, group.value))
-  prove every i, group in groups.entry_list() { totals[i].period == group.key }
-  prove every i, group in groups.entry_list() {
-    every figure: Figure {
-      totals[i].amount(figure) == group.value.sum(part => part.amount(figure))
-    }
-  }
-
   prove every figure: Figure {
     totals.sum(sum => sum.amount(figure)) == parts.sum(part => part.amount(figure))
   } by {
@@ -131,12 +124,6 @@ pub fn total_by_period(parts: [PeriodTotal]) -> List<PeriodTotal> {
   } by {
     prove identical(groups.entry_list()[i].value, parts.filter(part => part.period == sum.period))
     filter_sum(parts, part => part.period == sum.period, part => part.amount(figure))
-  }
-
-  prove every part in parts { totals.any(sum => sum.period == part.period) }
-  prove every sum in totals { parts.any(part => part.period == sum.period) }
-  prove every i in 0..totals.size {
-    every j in 0..i { totals[i].period.sort_key() != totals[j].period.sort_key() }
   }
 
   totals.sort_by(sum => sum.period.sort_key())
@@ -169,18 +156,6 @@ fn add_up(period: Period, parts: [PeriodTotal]) -> PeriodTotal {
     prove parts.sum(part => part.amount(figure)) == parts.sum(
       part => figure.among(part.owed, part.new_rest_days, part.owed_already, part.shares)
     )
-    prove sum.owed.pay.units == parts.sum(part => part.owed.pay.units)
-    prove sum.owed.rest_minutes == parts.sum(part => part.owed.rest_minutes)
-    prove sum.owed_already.pay.units == parts.sum(part => part.owed_already.pay.units)
-    prove sum.owed_already.rest_minutes == parts.sum(part => part.owed_already.rest_minutes)
-    prove if figure is :area_pay(area) {
-      pay_for(sum.shares, area) == pay_for(parts.flat_map(part => part.shares), area)
-    }
-
-    prove if figure is :area_rest(area) {
-      rest_for(sum.shares, area) == rest_for(parts.flat_map(part => part.shares), area)
-    }
-
     prove sum.amount(figure) == parts.sum(part => part.amount(figure)) by { cases figure }
   }
 

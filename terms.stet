@@ -48,31 +48,12 @@ pub fn Schedule.new(formula: Formula, bands: Bands, revisions: Revisions = []) -
   })
 
   revised.sort_by(entry => entry.from)
-  prove every revision in revisions { revised.any(entry => entry.from == revision.from) }
   schedule = Schedule { first: Terms { meter: Meter.new(formula), bands }, revised }
-  prove every entry in schedule.revised {
-    entry.terms.meter == Meter.new(formula_on(entry.from, formula, revisions))
-  }
-
-  prove every entry in schedule.revised {
-    entry.terms.meter.formula == formula_on(entry.from, formula, revisions)
-      and entry.terms.bands == bands_on(entry.from, bands, revisions)
-  }
-
   prove every day: Date {
     schedule.on(day).meter.formula == formula_on(day, formula, revisions)
       and schedule.on(day).bands == bands_on(day, bands, revisions)
   } by {
     terms_last_until_revised(schedule, formula, bands, revisions, day)
-  }
-
-  prove every day: Date {
-    schedule.on(day) == schedule.first
-      or schedule.revised.any(entry => entry.terms == schedule.on(day))
-  }
-
-  prove every entry in schedule.revised {
-    entry.terms.meter == Meter.new(entry.terms.meter.formula)
   }
 
   prove every day: Date {

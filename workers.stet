@@ -101,7 +101,6 @@ pub fn WorkerCorrection.divide(
   }
 
   parts = @shifts.filter_map(shift => part_for(shift, length))
-
   prove every period: Period {
     every figure: Figure {
       amount_in(parts, period, figure) == amount_for(@shifts, length, period, figure)
@@ -110,7 +109,6 @@ pub fn WorkerCorrection.divide(
 
   var periods = total_by_period(parts)
   count_rest_days(edit periods, rest_banked, rest_day)
-
   periods
 }
 
