@@ -1,9 +1,10 @@
 // Compares the library with a plain model, which walks the calendar a day at a time. The world is
 // small, so that dates often tie, and its levels are 3 dB apart, so that its doses are exact.
 import time { Date }
-import ./backpay { Agreement, Case, correct }
+import ./backpay { Agreement, Case, correct, correct_by_period }
 import ./bands { Allowance, Band, Bands, Owed }
 import ./dose { Formula, Minutes }
+import ./periods { PeriodLength }
 import ./samples { area, march, reading, shift, three_bands, three_db }
 import ./shifts { Shift }
 import ./surveys { Level, Reading }
@@ -338,4 +339,68 @@ test "with no new readings, no area is responsible" (world: World) {
   correction = correct(case)
   expect correction.shares.is_empty()
   expect correction.owed_already == correction.owed
+}
+
+// The model's days, in the same order but on both sides of the ends of months and years.
+const calendar: List<Text> = [
+  "2025-11-30", "2025-12-01", "2025-12-31", "2026-01-01", "2026-01-31", "2026-12-01",
+]
+
+fn spread(day: Date) -> Date {
+  Date.read(calendar[day.day - 1]) else panic("they're all dates")
+}
+
+fn World.spread_case(self) -> Case {
+  var case = @case()
+  for name in names {
+    edit place = case.areas.get(name) else panic("it's in every case")
+    place.recorded = place.recorded.map(taken => Reading { ..taken, date: spread(taken.date) })
+    place.new = place.new.map(taken => Reading { ..taken, date: spread(taken.date) })
+    place.machine_changes = place.machine_changes.map(day => spread(day))
+  }
+
+  case.agreement.revisions =
+    case.agreement.revisions.map(revision => Revision { ..revision, from: spread(revision.from) })
+  for edit worked in case.workers["Ann"].shifts { worked.date = spread(worked.date) }
+  case
+}
+
+test "each period has what the model owes for its days alone" (world: World) {
+  if world.owed() is none { return }
+  (length, width) = each((PeriodLength.month, 7), (PeriodLength.year, 4))
+  var expected = List<Text>(), banked: Int = world.rest_banked
+  for period in Set.of(calendar.map(day => copy day[..width])) {
+    var part = copy world
+    for day in 0..day_count {
+      if not calendar[day].starts_with(period) { part.rota[day] = none }
+    }
+
+    (cents, rest) = part.owed() else panic("all of its shifts have levels")
+    blame = part.blame() else panic("all of its shifts have levels")
+    var days = 0
+    for _ in 0..rest {
+      banked += 1
+      if banked % 45 == 0 { days += 1 }
+    }
+
+    if cents > 0 or rest > 0 {
+      expected.push("{period} {cents} {rest} {days} {blame[0]} {blame[1]}")
+    }
+  }
+
+  var case = world.spread_case()
+  if each(false, true) { case.workers["Ann"].shifts.reverse() }
+  correction = correct_by_period(case, length)
+  expect correction.workers[0].periods == correction.periods
+  listed = (correction.periods else panic("they were asked for")).map(total => {
+    blame = names.map(name => {
+      owed = total.shares.first_where(share => share.area == name)?.owed else Owed {}
+      "{(owed.pay.units, owed.rest_minutes)}"
+    })
+
+    figures = "{total.owed.pay.units} {total.owed.rest_minutes} {total.new_rest_days}"
+    "{total.period} {figures} {blame.join(" ")}"
+  })
+
+  expect listed == expected
 }

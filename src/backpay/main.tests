@@ -312,7 +312,8 @@ fn example_with_workers(workers: Str) -> Text {
 
 fn weld_shifts(shifts: [(Str, Int, Int)]) -> Text {
   written = shifts.map(((date, paid, rest)) => {
-    "\{ \"date\": \"{date}\", \"minutes\": \{ \"weld\": 480 }, \"paid\": {paid}, \"rest_credited\": {rest} }"
+    "\{ \"date\": \"{date}\", \"minutes\": \{ \"weld\": 480 },"
+      + " \"paid\": {paid}, \"rest_credited\": {rest} }"
   })
 
   `"shifts": [` + written.join(", ") + "]"
