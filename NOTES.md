@@ -1,5 +1,8 @@
 # Notes
 
+## Open question
+- Should a machine change end a survey? The ticket for `survey_days` doesn't mention one, but a survey that ran across a change would break rule 1 or rule 7. So the change ends it, and the next reading begins a survey with a full `survey_days` of its own. The other choice would be to give that one only the days that were left.
+
 ## Rules that must always hold
 1. No reading, new or recorded, reaches back past a change to that area's machinery.
 2. More time in a louder area never lowers a shift's dose.
@@ -12,6 +15,8 @@
 9. Each shift gets just what it would in a case that had only the terms in force on its date.
 10. A worker's periods add up to that worker's totals, and the case's periods to the case's: in pay, rest minutes, rest days, the part already due and each area's share.
 11. Asking for periods changes no other figure.
+12. No shift gets a lower dose, or less pay or rest, with `survey_days` than without it.
+13. With `survey_days` left out or 1, no reading is grouped or replaced, so the setting changes no answer.
 
 ## Other rules
 - A day's level comes from the first of these that there is. With none of them, the case is refused.
@@ -19,8 +24,11 @@
   2. The last reading of that machinery, new or recorded, that had been taken by that day.
   3. The first later recorded reading of that machinery.
   4. The last earlier reading, with a warning that names the area and the dates.
-- A day's recorded level is found the same way, from the recorded readings alone, and brings no warning. An area that has none counts as having added all of its dose.
-- A new reading reaches back until a machine change or an earlier new reading stops it. With neither, it covers every shift given, however old. A recorded reading doesn't stop it, since the old levels are what was found to be wrong.
+- If that's a new reading, the loudest of its survey applies in its place, and on a tie the earliest of the loudest. The shift, and any warning, show the loudest's own date and level.
+- An area's earliest new reading begins a survey, which lasts `survey_days` days, counting its first, unless a change to that area's machinery ends it sooner. The first new reading after it has ended begins the next. Recorded readings are in no survey, and don't end one.
+- A larger `survey_days` can pay less than a smaller one above 1, since it moves the days on which later surveys begin.
+- A day's recorded level is found by the same four steps, from the recorded readings alone, and brings no warning. An area that has none counts as having added all of its dose.
+- A survey's loudest reading reaches back from the survey's first until a machine change or an earlier new reading stops it. With neither, it covers every shift given, however old. A recorded reading doesn't stop it, since the old levels are what was found to be wrong. The survey's other readings are listed as replaced by it.
 - A quieter new reading reaches back too. It can offset a louder area in the same shift, but it never takes anything back.
 - A machine change takes effect at the start of its date. A reading or a shift on that date belongs to the new machinery.
 - A shift is dated by the day it began, and that day's levels cover all of it.
