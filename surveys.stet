@@ -188,3 +188,29 @@ fn latest(readings: [Reading], day: Date) -> Reading? {
 
   last
 }
+
+// The most days that one survey lasts, counting its first.
+pub type SurveyDays = Int where 1 <= it <= 31
+
+// New readings of one area that repeat one another. They may be the same reading.
+pub data Survey { first: Reading, loudest: Reading }
+
+// From the earliest.
+fn Area.surveys(self, days: SurveyDays) -> List<Survey> {
+  var surveys = List<Survey>()
+  for reading in @new.sorted_by(reading => reading.date) {
+    if edit surveys.last() is some(survey) and @repeats(reading, survey.first, days) {
+      if survey.loudest.level < reading.level { survey.loudest = reading }
+    } else {
+      surveys.push(Survey { first: reading, loudest: reading })
+    }
+  }
+
+  surveys
+}
+
+// A reading of other machinery repeats nothing. If it did, the loudest would break rule 1 or 7.
+fn Area.repeats(self, reading: Reading, first: Reading, days: SurveyDays) -> Bool {
+  reading.date.day_number() - first.date.day_number() < days
+    and not @changed_between(first.date, reading.date)
+}

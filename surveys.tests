@@ -57,3 +57,40 @@ test "a day that no reading can reach has no level" {
 test "one list can't have two readings on a date" {
   expect Readings.of([reading(1, 84), reading(2, 85), reading(1, 86)]) is none
 }
+
+// The day of each survey's first reading, and of its loudest.
+fn grouped(place: Area, days: SurveyDays) -> List<(Int, Int)> {
+  place.surveys(days).map(survey => (Int(survey.first.date.day), Int(survey.loudest.date.day)))
+}
+
+test "a survey's days count from its first reading, and the next reading begins another" {
+  press = area([], [reading(17, 89), reading(10, 84), reading(16, 86), reading(23, 90)], [])
+  expect grouped(press, 1) == [(10, 10), (16, 16), (17, 17), (23, 23)]
+  expect grouped(press, 6) == [(10, 10), (16, 17), (23, 23)]
+  expect grouped(press, 7) == [(10, 16), (17, 23)]
+  expect grouped(press, 8) == [(10, 17), (23, 23)]
+  expect grouped(press, 31) == [(10, 23)]
+}
+
+test "a survey's days run on past the end of a month or a year" {
+  first = Reading { date: Date.of(2025, 12, 31) else panic("it's a date"), level: 84 }
+  last = Reading { date: Date.of(2026, 1, 30) else panic("it's a date"), level: 88 }
+  expect grouped(area([], [first, last], []), 30) == [(31, 31), (30, 30)]
+  expect grouped(area([], [first, last], []), 31) == [(31, 30)]
+}
+
+test "on a tie, a survey's loudest is the earliest of them" {
+  expect grouped(area([], [reading(12, 88), reading(11, 88), reading(10, 84)], []), 7) == [(10, 11)]
+}
+
+test "a machine change ends a survey, and the next has all of its days" {
+  new: Readings = [reading(10, 84), reading(12, 86), reading(18, 88)]
+  expect grouped(area([], new, [each(11, 12)]), 7) == [(10, 10), (12, 18)]
+  expect grouped(area([], new, [each(10, 13)]), 7) == [(10, 12), (18, 18)]
+}
+
+test "recorded readings are in no survey, and end none" {
+  expect grouped(area([reading(9, 99)], [], []), 7).is_empty()
+  press = area([reading(9, 99), reading(11, 99)], [reading(10, 84), reading(16, 86)], [])
+  expect grouped(press, 7) == [(10, 16)]
+}
