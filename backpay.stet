@@ -12,7 +12,7 @@ import ./periods {
 }
 import ./shares { Share, add_up_to, is_total_by_area, total_by_area }
 import ./shifts { Move, Shift, Site, a_louder_shift_has_no_less_dose, only_its_days_terms_matter }
-import ./surveys { Area, Reach, Reading }
+import ./surveys { Area, Reach, Reading, SurveyDays, surveyed }
 import ./terms { Revisions, Schedule, bands_on, formula_on }
 import ./workers {
   Refusal, RestDayMinutes, Worker, WorkerCorrection, correct_worker,
@@ -32,10 +32,13 @@ pub fn Agreement.bands_on(self, day: Date) -> Bands { bands_on(day, @bands, @rev
 // Areas and workers are by name.
 pub data Case is Json {
   as_of: Date? = none,  // The last day that the case covers. Without it, any date is believed.
+  survey_days: SurveyDays? = none,  // How long one survey may last. Without it, a day.
   agreement: Agreement,
   areas: Map<Text, Area>,
   workers: Map<Text, Worker>,
 }
+
+pub fn Case.days_in_a_survey(self) -> SurveyDays { @survey_days else 1 }
 
 pub data NewReading { area: Text, reading: Reading, reach: Reach }
 
@@ -270,10 +273,10 @@ pub fn Case.site(self) -> Site {
     result.schedule.on(day).meter == Meter.new(@agreement.formula_on(day))
   }
 
-  claim identical(result.areas, @areas)
+  claim identical(result.areas, surveyed(@areas, @days_in_a_survey()))
 
   schedule = Schedule.new(@agreement.formula, @agreement.bands, @agreement.revisions)
-  Site { schedule, areas: @areas }
+  Site { schedule, areas: surveyed(@areas, @days_in_a_survey()) }
 }
 
 // Each of the case's figures is the sum of the workers' own.

@@ -181,3 +181,10 @@ test "workers' rest isn't pooled in a period either" {
   expect rows(correct_by_period(case_of([("Ann", worker), ("Bo", worker)]), :year).periods)
     == ["2026 24.00 120 0"]
 }
+
+test "a warning names the survey's loudest, if that's what was used after a machine change" {
+  var case = case_of([("Ann", Worker { shifts: [shift(25, [("press", 480)])] })])
+  case.areas["press"] = area([], [reading(20, 88), reading(21, 82)], [22])
+  case.survey_days = 7
+  expect correct(case).outdated_readings.map(use => use.reading) == [reading(20, 88)]
+}

@@ -8,7 +8,7 @@ import ./bands { Allowance, Band, Bands, Owed, band_for }
 import ./dose { Dose, Exposure, Meter, Minutes }
 import ./periods { Figure }
 import ./shares { Cause, Share, add_up_to, is_in_proportion, share_out }
-import ./surveys { Area, Reading }
+import ./surveys { Reading, SurveyedArea }
 import ./terms { Schedule }
 
 pub type MinutesByArea = Map<Text, Minutes>
@@ -24,7 +24,7 @@ pub data Shift {
 }
 
 // All that a shift is judged by.
-pub data Site { schedule: Schedule, areas: Map<Text, Area> }
+pub data Site { schedule: Schedule, areas: Map<Text, SurveyedArea> }
 
 // The time that a shift spent in one area, and the readings for that day.
 pub data Stay {
@@ -175,14 +175,14 @@ pub spec fn Site.are_stays_of(self, shift: Shift, stays: [Stay]) -> Bool {
 }
 
 pub spec fn Site.has_readings_of(self, stay: Stay, day: Date) -> Bool {
-  @areas.get(stay.area) is some(area)
-    and area.reading_on(day) == stay.reading
-    and area.recorded_on(day) == stay.recorded
-    and stay.is_outdated == not area.is_unchanged(stay.reading.date, day)
+  @areas.get(stay.area) is some(surveyed)
+    and surveyed.reading_on(day) == stay.reading
+    and surveyed.area.recorded_on(day) == stay.recorded
+    and stay.is_outdated == not surveyed.area.is_unchanged(stay.reading.date, day)
 }
 
 pub spec fn Site.has_new_reading(self, name: Str) -> Bool {
-  @areas.get(name) is some(area) and area.new.size > 0
+  @areas.get(name) is some(surveyed) and surveyed.area.new.size > 0
 }
 
 pub spec fn Site.reading_for(self, name: Str, day: Date) -> Reading? {
@@ -208,10 +208,10 @@ fn Site.stays(self, shift: Shift) -> List<Stay> {
 }
 
 fn Site.stay(self, name: Str, minutes: Minutes, day: Date) -> Stay {
-  area = @areas.get(name) else fail MissingLevel.unknown_area(name)
-  reading = area.reading_on(day) else fail MissingLevel.no_reading(name)
-  is_outdated = area.changed_between(reading.date, day)
-  Stay { area: name, minutes, reading, recorded: area.recorded_on(day), is_outdated }
+  surveyed = @areas.get(name) else fail MissingLevel.unknown_area(name)
+  reading = surveyed.reading_on(day) else fail MissingLevel.no_reading(name)
+  is_outdated = surveyed.area.changed_between(reading.date, day)
+  Stay { area: name, minutes, reading, recorded: surveyed.area.recorded_on(day), is_outdated }
 }
 
 fn dose_of(meter: Meter, stays: [Stay]) -> Dose {

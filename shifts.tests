@@ -1,7 +1,10 @@
 import ./samples { area, factory, reading, share, shift, three_bands, three_db }
+import ./surveys { Area, surveyed }
 
 fn correct(worked: Shift) -> ShiftCorrection {
-  Site { schedule: Schedule.new(three_db, three_bands), areas: factory() }.correct_shift(worked)
+  Site { schedule: Schedule.new(three_db, three_bands), areas: surveyed(factory()) }.correct_shift(
+    worked
+  )
 }
 
 test "a shift's dose combines its areas at their corrected levels" {
@@ -66,7 +69,7 @@ test "an area with no recorded level added all of its dose" {
 
 test "an area that was found quieter than its first record isn't responsible, even before it" {
   areas: Map<Text, Area> = Map.of_pairs([("saw", area([reading(10, 95)], [reading(20, 85)], []))])
-  site = Site { schedule: Schedule.new(three_db, three_bands), areas }
+  site = Site { schedule: Schedule.new(three_db, three_bands), areas: surveyed(areas) }
   expect site.correct_shift(shift(9, [("saw", 480)])).shares.is_empty()
   expect site.correct_shift(shift(10, [("saw", 480)])).shares.is_empty()
 }
@@ -76,7 +79,7 @@ test "a rise of under 0.01% that tips a shift into a band is responsible for it"
     ("store", area([reading(1, 85)], [], [])),
     ("gate", area([reading(1, 84.9)], [reading(20, 85)], [])),
   ])
-  site = Site { schedule: Schedule.new(three_db, three_bands), areas }
+  site = Site { schedule: Schedule.new(three_db, three_bands), areas: surveyed(areas) }
   expect site.correct_shift(shift(10, [("store", 479), ("gate", 1)])).shares
     == [share("gate", 5, 20)]
 }

@@ -192,8 +192,30 @@ fn latest(readings: [Reading], day: Date) -> Reading? {
 // The most days that one survey lasts, counting its first.
 pub type SurveyDays = Int where 1 <= it <= 31
 
-// New readings of one area that repeat one another. They may be the same reading.
+// New readings of one area that repeat one another. The first may also be the loudest.
 pub data Survey { first: Reading, loudest: Reading }
+
+// An area with its new readings grouped, made ready to judge many shifts.
+pub type SurveyedArea { pub readonly area: Area, pub readonly surveys: List<Survey> }
+
+pub fn SurveyedArea.new(area: Area, days: SurveyDays) -> SurveyedArea {
+  SurveyedArea { area, surveys: area.surveys(days) }
+}
+
+pub fn surveyed(areas: Map<Text, Area>, days: SurveyDays = 1) -> Map<Text, SurveyedArea> {
+  Map.of(areas.entry_list(), entry => (entry.key, SurveyedArea.new(entry.value, days)))
+}
+
+// The reading that a day's shifts are judged by.
+pub fn SurveyedArea.reading_on(self, day: Date) -> Reading? {
+  reading = try @area.reading_on(day)
+  if @area.new.has(reading) { @survey_of(reading).loudest } else { reading }
+}
+
+fn SurveyedArea.survey_of(self, new_reading: Reading) -> Survey {
+  begun = @surveys.partition_point(survey => survey.first.date <= new_reading.date)
+  @surveys[begun - 1]
+}
 
 // From the earliest.
 fn Area.surveys(self, days: SurveyDays) -> List<Survey> {

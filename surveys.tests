@@ -94,3 +94,19 @@ test "recorded readings are in no survey, and end none" {
   press = area([reading(9, 99), reading(11, 99)], [reading(10, 84), reading(16, 86)], [])
   expect grouped(press, 7) == [(10, 16)]
 }
+
+test "a survey's loudest applies wherever one of its readings would have, and nowhere else" {
+  recorded: Readings = [reading(1, 80), reading(11, 99), reading(20, 70)]
+  press =
+    SurveyedArea.new(area(recorded, [reading(10, 84), reading(12, 88), reading(14, 86)], [5]), 7)
+  expect press.reading_on(march(4)) == reading(1, 80)
+  expect press.reading_on(march(each(5..20))) == reading(12, 88)
+  expect press.reading_on(march(20)) == reading(20, 70)
+}
+
+test "a louder reading doesn't cross a machine change, in either direction" {
+  (before, after) = each((reading(10, 84), reading(12, 91)), (reading(10, 91), reading(12, 84)))
+  press = SurveyedArea.new(area([], [before, after], [11]), 7)
+  expect press.reading_on(march(each(1, 10))) == before
+  expect press.reading_on(march(each(11, 12, 13))) == after
+}

@@ -1,9 +1,10 @@
 import ./samples { factory, march, share, shift, three_bands, three_db }
+import ./surveys { surveyed }
 import ./terms { Schedule }
 
 // Two hours of rest make a day here.
 fn correct(shifts: List<Shift>, rest_banked: Size = 0) -> WorkerCorrection {
-  site = Site { schedule: Schedule.new(three_db, three_bands), areas: factory() }
+  site = Site { schedule: Schedule.new(three_db, three_bands), areas: surveyed(factory()) }
   correct_worker(site, 120, "Ann", Worker { shifts, rest_banked })
 }
 
