@@ -12,7 +12,7 @@ import ./periods {
 }
 import ./shares { Share, add_up_to, is_total_by_area, total_by_area }
 import ./shifts { Move, Shift, Site, a_louder_shift_has_no_less_dose, only_its_days_terms_matter }
-import ./surveys { Area, Reach, Reading, SurveyDays, surveyed }
+import ./surveys { Area, Reach, Reading, SurveyDays, SurveyedArea, surveyed }
 import ./terms { Revisions, Schedule, bands_on, formula_on }
 import ./workers {
   Refusal, RestDayMinutes, Worker, WorkerCorrection, correct_worker,
@@ -127,7 +127,7 @@ pub fn correct(case: Case) -> Correction fails LateDate | Refusal {
   }
 
   // Each new reading is listed, with just the days that it reaches back to.
-  claim if succeeds { are_new_readings_of(result.new_readings, case.areas) }
+  claim if succeeds { are_new_readings_of(result.new_readings, case.site().areas) }
 
   // Rule 3, for what's returned: each shift has the band for its dose, of those then in force.
   claim if succeeds {
@@ -184,7 +184,7 @@ pub fn correct(case: Case) -> Correction fails LateDate | Refusal {
     new_rest_days: workers.sum(worker => worker.new_rest_days),
     owed_already: total(workers.map(worker => worker.owed_already)),
     shares: total_by_area(workers.flat_map(worker => worker.shares)),
-    new_readings: new_readings(case.areas),
+    new_readings: new_readings(site.areas),
     outdated_readings: outdated_readings(workers),
     workers,
   }
@@ -289,32 +289,32 @@ pub spec fn Correction.totals_its_workers(self) -> Bool {
     and is_total_by_area(@shares, @workers.flat_map(worker => worker.shares))
 }
 
-fn new_readings(areas: Map<Text, Area>) -> List<NewReading> {
+fn new_readings(areas: Map<Text, SurveyedArea>) -> List<NewReading> {
   claim are_new_readings_of(result, areas)
 
   var readings = List<NewReading>()
-  for name, area in areas {
+  for name, place in areas {
     invariant every new in readings { new.is_true_of(areas) }
 
-    readings.append(new_readings_in(name, area))
+    readings.append(new_readings_in(name, place))
   }
 
   readings
 }
 
-fn new_readings_in(name: Str, area: Area) -> List<NewReading> {
-  claim lists_all_of(result, name, area)
+fn new_readings_in(name: Str, place: SurveyedArea) -> List<NewReading> {
+  claim lists_all_of(result, name, place.area)
   claim every new in result {
-    new.area == name and area.new.has(new.reading) and new.reach == area.reach(new.reading)
+    new.area == name and place.area.new.has(new.reading) and new.reach == place.reach(new.reading)
   }
 
-  by_date = area.new.sorted_by(reading => reading.date)
-  by_date.map(reading => NewReading { area: name, reading, reach: area.reach(reading) })
+  by_date = place.area.new.sorted_by(reading => reading.date)
+  by_date.map(reading => NewReading { area: name, reading, reach: place.reach(reading) })
 }
 
-pub spec fn are_new_readings_of(listed: [NewReading], areas: Map<Text, Area>) -> Bool {
+pub spec fn are_new_readings_of(listed: [NewReading], areas: Map<Text, SurveyedArea>) -> Bool {
   (every new in listed { new.is_true_of(areas) })
-    and every name, area in areas { lists_all_of(listed, name, area) }
+    and every name, place in areas { lists_all_of(listed, name, place.area) }
 }
 
 spec fn lists_all_of(listed: [NewReading], name: Str, area: Area) -> Bool {
@@ -323,9 +323,14 @@ spec fn lists_all_of(listed: [NewReading], name: Str, area: Area) -> Bool {
   }
 }
 
-pub spec fn NewReading.is_true_of(self, areas: Map<Text, Area>) -> Bool {
-  areas.get(@area) is some(area) and area.new.has(@reading) and every day: Date {
-    if day <= @reading.date { @reach.includes(day) == area.reaches_back(@reading, day) }
+pub spec fn NewReading.is_true_of(self, areas: Map<Text, SurveyedArea>) -> Bool {
+  place = areas.get(@area) else return false
+  survey = place.survey_of(@reading) else return false
+  if @reading != survey.loudest { return @reach == :replaced_by(survey.loudest.date) }
+  @reach is not :replaced_by(_) and every day: Date {
+    if day <= survey.first.date {
+      @reach.includes(day) == place.area.reaches_back(survey.first, day)
+    }
   }
 }
 

@@ -25,12 +25,14 @@ pub type Reach =
   | machine_change(Date)   // It applies from this day on.
   | earlier_reading(Date)  // It applies after this day, when another new reading was taken.
   | unlimited
+  | replaced_by(Date)  // It never applies. Its survey's loudest does, which was taken this day.
 
 pub spec fn Reach.includes(self, day: Date) -> Bool {
   match self {
     :machine_change(change) => change <= day
     :earlier_reading(earlier) => earlier < day
     :unlimited => true
+    :replaced_by(_) => false
   }
 }
 
@@ -209,11 +211,19 @@ pub fn surveyed(areas: Map<Text, Area>, days: SurveyDays = 1) -> Map<Text, Surve
 // The reading that a day's shifts are judged by.
 pub fn SurveyedArea.reading_on(self, day: Date) -> Reading? {
   reading = try @area.reading_on(day)
-  if @area.new.has(reading) { @survey_of(reading).loudest } else { reading }
+  @survey_of(reading)?.loudest else reading
 }
 
-fn SurveyedArea.survey_of(self, new_reading: Reading) -> Survey {
-  begun = @surveys.partition_point(survey => survey.first.date <= new_reading.date)
+// A survey's loudest reaches back as far as its first would have.
+pub fn SurveyedArea.reach(self, new_reading: Reading) -> Reach {
+  Survey { first, loudest } = @survey_of(new_reading) else panic("a new reading has a survey")
+  if new_reading == loudest { @area.reach(first) } else { :replaced_by(loudest.date) }
+}
+
+// A recorded reading has none.
+pub fn SurveyedArea.survey_of(self, reading: Reading) -> Survey? {
+  if not @area.new.has(reading) { return none }
+  begun = @surveys.partition_point(survey => survey.first.date <= reading.date)
   @surveys[begun - 1]
 }
 

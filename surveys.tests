@@ -110,3 +110,21 @@ test "a louder reading doesn't cross a machine change, in either direction" {
   expect press.reading_on(march(each(1, 10))) == before
   expect press.reading_on(march(each(11, 12, 13))) == after
 }
+
+test "a survey's loudest reaches back as far as its first, and replaces the others" {
+  new: Readings = [
+    reading(2, 80),
+    reading(10, 84),
+    reading(12, 88),
+    reading(13, 86),
+    reading(15, 85),
+  ]
+  press = SurveyedArea.new(area([], new, [14]), 7)
+  expect new.map(taken => press.reach(taken)) == [
+    :unlimited,
+    :replaced_by(march(12)),
+    :earlier_reading(march(2)),
+    :replaced_by(march(12)),
+    :machine_change(march(14)),
+  ]
+}

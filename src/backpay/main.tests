@@ -548,3 +548,53 @@ test "survey_days must be a whole number from 1 to 31" with scenarios {
     expect run.stderr.contains("survey_days")
   })
 }
+
+const readings_with_a_quiet_day = """
+  New readings
+  Area   Measured      dB  Reaches back
+  press  2026-11-16  88.0  to the machine change on 2026-03-10
+  weld   2026-11-16  84.0  replaced by the reading on 2026-11-17
+  weld   2026-11-17  89.5  to the first shift
+  pack   2026-11-17  82.0  to the machine change on 2025-09-01
+  """
+
+test "a reading that was replaced is still listed, in its place" with scenarios {
+  with_tool(() => {
+    report = run_command("", input: with_survey_days(example_with_a_quiet_day(), "7")).stdout
+    expect report.cut_text("\n\n").0 == readings_with_a_quiet_day
+  })
+}
+
+test "the JSON gives the date of the reading that replaced another" with scenarios {
+  with_tool(() => {
+    input = with_survey_days(with_weld_readings(example, [("2026-11-19", "84")]), "7")
+    printed = run_command("--json", input: input).stdout
+    expect json.parse(printed).at("new_readings").item(2).json()
+      == `{"area":"weld","reading":{"date":"2026-11-19","level":84.0},`
+        + `"reach":{"replaced_by":"2026-11-17"}}`
+  })
+}
+
+fn weld_reaches(input: Str) -> List<Text> {
+  (readings, _) = run_command("", input: input).stdout.cut_text("\n\n")
+  readings.lines().filter_map(line => line.strip_prefix("weld").map(row => copy row.trim()))
+}
+
+test "a survey's loudest shows how far back its first reading would have reached" with scenarios {
+  with_tool(() => {
+    expect weld_reaches(with_survey_days(three_readings_in_eight_days(), "7")) == [
+      "2026-11-10  84.0  replaced by the reading on 2026-11-16",
+      "2026-11-16  86.0  to the first shift",
+      "2026-11-17  89.5  to the day after the new reading on 2026-11-16",
+    ]
+    expect weld_reaches(two_surveys()) == [
+      "2026-11-17  89.5  to the first shift",
+      "2026-11-19  84.0  replaced by the reading on 2026-11-17",
+      "2027-01-05  86.0  to the day after the new reading on 2026-11-19",
+    ]
+    expect weld_reaches(tied_readings()) == [
+      "2026-11-16  89.5  to the first shift",
+      "2026-11-17  89.5  replaced by the reading on 2026-11-16",
+    ]
+  })
+}

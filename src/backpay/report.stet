@@ -27,6 +27,7 @@ fn describe(reach: Reach) -> Text {
     :machine_change(date) => "to the machine change on {date}"
     :earlier_reading(date) => "to the day after the new reading on {date}"
     :unlimited => "to the first shift"
+    :replaced_by(date) => "replaced by the reading on {date}"
   }
 }
 
