@@ -7,7 +7,7 @@ import ./dose { Formula, Minutes }
 import ./periods { PeriodLength }
 import ./samples { area, march, reading, shift, three_bands, three_db }
 import ./shifts { Shift }
-import ./surveys { Level, Reading }
+import ./surveys { Level, Reach, Reading }
 import ./terms { Revision }
 import ./workers { Refusal, Worker }
 
@@ -49,6 +49,8 @@ data Revised { rule: Rule?, rates: Rates? }
 
 type Hours = Int where 0 <= it <= 8
 
+type ShortSurveyDays = Int where 1 <= it <= day_count
+
 data Day { has_change: Bool, recorded: Loudness?, new: Loudness? }
 
 // The first day often has a recorded reading, so that few cases are refused.
@@ -61,6 +63,7 @@ data World {
   rota: [Worked?; day_count],
   rest_banked: u8,
   revised: [Revised?; day_count],
+  survey_days: ShortSurveyDays?,
 }
 
 fn Diary.recorded(self, day: Int) -> Loudness? {
@@ -93,13 +96,66 @@ fn Diary.standing(self, day: Int, taken_on: fn(Int) -> Loudness?) -> (Loudness, 
   (try next_record, none)
 }
 
-fn Diary.judged_by(self, day: Int) -> (Loudness, Int?)? {
-  if @next(day, later => @days[later].new) is some(new) { return (new, none) }
-  @standing(day, earlier => @days[earlier].new else @recorded(earlier))
+// For each day with a new reading, the day on which that reading's survey began.
+fn Diary.survey_starts(self, survey_days: Int?) -> List<Int?> {
+  var starts = List<Int?>(), start = 0, days_left = 0
+  for day, entry in @days {
+    if entry.has_change { days_left = 0 }
+    if entry.new is not none and days_left <= 0 {
+      start = day
+      days_left = survey_days else 1
+    }
+
+    starts.push(if entry.new is none { none } else { start })
+    days_left -= 1
+  }
+
+  starts
 }
 
-fn Diary.loudness(self, day: Int) -> Loudness? { (try @judged_by(day)).0 }
-fn Diary.outdated_reading(self, day: Int) -> Int? { (try @judged_by(day)).1 }
+// The day of the reading that stands in for a day's own. It's that day, unless it's in a survey.
+fn Diary.loudest_day(self, day: Int, survey_days: Int?) -> Int {
+  starts = @survey_starts(survey_days)
+  start = starts[day] else return day
+  for loudness in reverse Loudness.all {
+    for other, entry in @days {
+      if starts[other] == start and entry.new == loudness { return other }
+    }
+  }
+
+  panic("a survey has a reading")
+}
+
+fn Diary.judged_by(self, day: Int, survey_days: Int?) -> (Loudness, Int?)? {
+  new = List.filled_by(day_count, taken => @days[@loudest_day(taken, survey_days)].new)
+  if @next(day, later => new[later]) is some(next) { return (next, none) }
+  (last, outdated) = try @standing(day, earlier => new[earlier] else @recorded(earlier))
+  (last, outdated.map(taken => @loudest_day(taken, survey_days)))
+}
+
+fn Diary.loudness(self, day: Int, survey_days: Int?) -> Loudness? {
+  (try @judged_by(day, survey_days)).0
+}
+
+fn Diary.outdated_reading(self, day: Int, survey_days: Int?) -> Int? {
+  (try @judged_by(day, survey_days)).1
+}
+
+// What's listed for a day's new reading, or none if it has no new reading.
+fn Diary.reach(self, day: Int, survey_days: Int?) -> Reach? {
+  start = try @survey_starts(survey_days)[day]
+  loudest = @loudest_day(day, survey_days)
+  if loudest != day { return :replaced_by(march(loudest + 1)) }
+  for earlier in reverse 0..=start {
+    if earlier < start and @days[earlier].new is not none {
+      return :earlier_reading(march(earlier + 1))
+    }
+
+    if @days[earlier].has_change { return :machine_change(march(earlier + 1)) }
+  }
+
+  :unlimited
+}
 
 fn Diary.on_file(self, day: Int) -> Loudness? {
   (try @standing(day, earlier => @recorded(earlier))).0
@@ -142,7 +198,7 @@ fn World.owed(self) -> (Int, Int)? {
     var noise = 0
     for at, diary in @diaries {
       if worked.hours[at] > 0 {
-        noise += worked.hours[at] * rule.weight(try diary.loudness(day))
+        noise += worked.hours[at] * rule.weight(try diary.loudness(day, @survey_days))
       }
     }
 
@@ -163,7 +219,7 @@ fn World.blame(self) -> [(Int, Int); 2]? {
     var noise = 0, noise_on_file = 0, added = [0, 0]
     for at, diary in @diaries {
       if worked.hours[at] == 0 { continue }
-      now = worked.hours[at] * rule.weight(try diary.loudness(day))
+      now = worked.hours[at] * rule.weight(try diary.loudness(day, @survey_days))
       before = worked.hours[at] * rule.weight(diary.on_file(day))
       noise += now
       noise_on_file += before
@@ -201,7 +257,7 @@ fn Rates.bands(self) -> Bands {
 
 fn World.case(self) -> Case {
   agreement = Agreement { formula: three_db, bands: three_bands, rest_day_minutes: 45 }
-  var case = Case { agreement, areas: Map(), workers: Map() }
+  var case = Case { survey_days: @survey_days, agreement, areas: Map(), workers: Map() }
   for at, diary in @diaries {
     var recorded = List<Reading>(), new = List<Reading>(), changes = List<Int>()
     for day in [3, 0, 5, 1, 4, 2] {  // The library takes them in any order.
@@ -276,7 +332,7 @@ test "the readings that are reported as outdated are the model's" (world: World)
       used = List
         .filled_by(day_count, day => day)
         .filter(day => world.rota[day] is some(worked) and worked.hours[at] > 0)
-        .filter(day => diary.outdated_reading(day) == measured)
+        .filter(day => diary.outdated_reading(day, world.survey_days) == measured)
       if used.first() is some(first) and used.last() is some(last) {
         expected.push((names[at], march(measured + 1), march(first + 1), march(last + 1)))
       }
@@ -288,6 +344,31 @@ test "the readings that are reported as outdated are the model's" (world: World)
   reported = correct(case).outdated_readings
   expect reported.map(use => (use.area, use.reading.date, use.first_shift, use.last_shift))
     == expected
+}
+
+test "each new reading is listed with the model's reach" (world: World) {
+  var expected = List<(Text, Date, Reach)>()
+  for at, diary in world.diaries {
+    for day in 0..day_count {
+      reach = diary.reach(day, world.survey_days) else continue
+      expected.push((names[at], march(day + 1), reach))
+    }
+  }
+
+  listed = correct(Case { ..world.case(), workers: Map() }).new_readings
+  expect listed.map(new => (new.area, new.reading.date, new.reach)) == expected
+}
+
+test "survey_days lowers no shift's dose, pay or rest, and leaves its recorded dose" (
+  world: World,
+) {
+  if world.owed() is none { return }
+  ungrouped = correct(Case { ..world.case(), survey_days: none }).workers[0].shifts
+  for i, now in correct(world.case()).workers[0].shifts {
+    was = ungrouped[i]
+    expect was.dose <= now.dose and was.recorded_dose == now.recorded_dose
+    expect was.owed.pay <= now.owed.pay and was.owed.rest_minutes <= now.owed.rest_minutes
+  }
 }
 
 test "each shift gets what it would in a case that had only its day's terms" (world: World) {
@@ -365,7 +446,9 @@ fn World.spread_case(self) -> Case {
   case
 }
 
-test "each period has what the model owes for its days alone" (world: World) {
+test "each period has what the model owes for its days alone" (drawn: World) {
+  // The model counts a survey's days as if they followed one another, and the calendar's don't.
+  world = World { ..drawn, survey_days: none }
   if world.owed() is none { return }
   (length, width) = each((PeriodLength.month, 7), (PeriodLength.year, 4))
   var expected = List<Text>(), banked: Int = world.rest_banked
