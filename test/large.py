@@ -1,7 +1,7 @@
 #!/usr/bin/env python3
 # Runs a large factory through the built program, and checks every worker, area and total against a
 # calculation in floats. An argument sets the number of workers, who each have five years of shifts.
-# The factory is run as it is, and then by month with 60 revisions.
+# The factory is run as it is, then by month with 60 revisions, and then with repeated readings too.
 import collections
 import datetime
 import json
@@ -47,6 +47,32 @@ def levels_by_day(area):
         if day in area["machine_changes"]:
             next_new = next_record = None
     return levels
+
+
+# The area with each new reading as loud as the loudest of its survey.
+def at_loudest(area, survey_days):
+    surveys, end = [], 0
+    for reading in sorted(area["new"], key=lambda reading: reading["date"]):
+        at = DAYS.index(reading["date"])
+        if at >= end:
+            surveys.append([])
+            changes = [DAYS.index(day) for day in area["machine_changes"] if day > reading["date"]]
+            end = min([at + survey_days] + changes)
+        surveys[-1].append(reading)
+
+    new = [
+        {**reading, "level": max(other["level"] for other in survey)}
+        for survey in surveys
+        for reading in survey
+    ]
+    return {**area, "new": new}
+
+
+# The area with more new readings, in the days around each of its own and each machine change.
+def with_repeats(area):
+    days = [reading["date"] for reading in area["new"]] + area["machine_changes"]
+    near = {day for at in map(DAYS.index, days) for day in DAYS[max(at - 6, 0) : at + 6]}
+    return {**area, "new": readings(rng.sample(sorted(near), len(near) // 3))}
 
 
 def recorded_by_day(area):
@@ -118,7 +144,7 @@ def split(amount, weights):
 
 # Returns a worker's cents, minutes of rest and rest days for each month, and adds the first two to
 # `by_area`.
-def correct(worker, terms, by_area):
+def correct(worker, terms, levels, by_area):
     by_month, rest = collections.defaultdict(lambda: [0, 0, 0]), 0
     for shift in sorted(worker["shifts"], key=lambda shift: shift["date"]):
         formula, bands = terms[shift["date"]]["formula"], terms[shift["date"]]["bands"]
@@ -154,17 +180,22 @@ def expect_section(report, title, expected):
         assert line.split() == words, f"{title}: expected {words}, but got {line}"
 
 
-def check(revisions, options):
+def check(areas, revisions, options, survey_days=None):
     agreement = {**written({"formula": FORMULA, "bands": BANDS}), "rest_day_minutes": 480}
     if revisions:
         agreement["revisions"] = [{"from": day, **written(new)} for day, new in revisions.items()]
+    case = {"agreement": agreement, "areas": areas, "workers": workers}
+    if survey_days:
+        case["survey_days"] = survey_days
+        areas = {name: at_loudest(area, survey_days) for name, area in areas.items()}
     with tempfile.NamedTemporaryFile("w") as file:
-        file.write(json.dumps({"agreement": agreement, "areas": areas, "workers": workers}))
+        file.write(json.dumps(case))
         file.flush()
         report = subprocess.check_output([os.environ["PROGRAM"], *options, file.name], text=True)
 
     terms, by_area = terms_by_day(revisions), collections.defaultdict(lambda: [0, 0])
-    by_worker = {name: correct(worker, terms, by_area) for name, worker in workers.items()}
+    levels = {name: levels_by_day(area) for name, area in areas.items()}
+    by_worker = {name: correct(worker, terms, levels, by_area) for name, worker in workers.items()}
     by_worker["Total"] = {
         month: add_up(own[month] for own in by_worker.values() if month in own)
         for month in sorted(set().union(*by_worker.values()))
@@ -193,11 +224,12 @@ areas = {
     }
     for name in names
 }
-levels = {name: levels_by_day(area) for name, area in areas.items()}
 recorded_levels = {name: recorded_by_day(area) for name, area in areas.items()}
 workers = {
     f"worker-{n}": {"shifts": [random_shift(day) for day in rng.sample(DAYS, 1250)]}
     for n in range(WORKERS)
 }
-check({}, [])
-check({day: random_revision() for day in rng.sample(DAYS, 60)}, ["--by", "month"])
+revisions = {day: random_revision() for day in rng.sample(DAYS, 60)}
+check(areas, {}, [])
+check(areas, revisions, ["--by", "month"])
+check({name: with_repeats(area) for name, area in areas.items()}, revisions, ["--by", "month"], 7)
