@@ -325,7 +325,8 @@ spec fn lists_all_of(listed: [NewReading], name: Str, area: Area) -> Bool {
 
 pub spec fn NewReading.is_true_of(self, areas: Map<Text, SurveyedArea>) -> Bool {
   place = areas.get(@area) else return false
-  survey = place.survey_of(@reading) else return false
+  survey = place.survey_on(@reading.date) else return false
+  if not place.area.new.has(@reading) { return false }
   if @reading != survey.loudest { return @reach == :replaced_by(survey.loudest.date) }
   @reach is not :replaced_by(_) and every day: Date {
     if day <= survey.first.date {

@@ -195,13 +195,17 @@ fn latest(readings: [Reading], day: Date) -> Reading? {
 pub type SurveyDays = Int where 1 <= it <= 31
 
 // New readings of one area that repeat one another. The first may also be the loudest.
-pub data Survey { first: Reading, loudest: Reading }
+pub data Survey { first: Reading, loudest: Reading, last_day: Date }
 
 // An area with its new readings grouped, made ready to judge many shifts.
-pub type SurveyedArea { pub readonly area: Area, pub readonly surveys: List<Survey> }
+pub type SurveyedArea {
+  pub readonly area: Area,
+  pub readonly days: SurveyDays,
+  pub readonly surveys: List<Survey>,
+}
 
 pub fn SurveyedArea.new(area: Area, days: SurveyDays) -> SurveyedArea {
-  SurveyedArea { area, surveys: area.surveys(days) }
+  SurveyedArea { area, days, surveys: area.surveys(days) }
 }
 
 pub fn surveyed(areas: Map<Text, Area>, days: SurveyDays = 1) -> Map<Text, SurveyedArea> {
@@ -211,20 +215,24 @@ pub fn surveyed(areas: Map<Text, Area>, days: SurveyDays = 1) -> Map<Text, Surve
 // The reading that a day's shifts are judged by.
 pub fn SurveyedArea.reading_on(self, day: Date) -> Reading? {
   reading = try @area.reading_on(day)
-  @survey_of(reading)?.loudest else reading
+  if @days == 1 { return reading }  // This only saves the search, for every stay of every shift.
+
+  // The date is enough, since a record that's dated within a survey always gives way to it.
+  @survey_on(reading.date)?.loudest else reading
 }
 
 // A survey's loudest reaches back as far as its first would have.
 pub fn SurveyedArea.reach(self, new_reading: Reading) -> Reach {
-  Survey { first, loudest } = @survey_of(new_reading) else panic("a new reading has a survey")
-  if new_reading == loudest { @area.reach(first) } else { :replaced_by(loudest.date) }
+  survey = @survey_on(new_reading.date) else panic("each new reading is in a survey")
+  if new_reading != survey.loudest { return :replaced_by(survey.loudest.date) }
+  @area.reach(survey.first)
 }
 
-// A recorded reading has none.
-pub fn SurveyedArea.survey_of(self, reading: Reading) -> Survey? {
-  if not @area.new.has(reading) { return none }
-  begun = @surveys.partition_point(survey => survey.first.date <= reading.date)
-  @surveys[begun - 1]
+// The survey that was under way on a day, from its first reading to its last.
+pub fn SurveyedArea.survey_on(self, day: Date) -> Survey? {
+  begun = @surveys.partition_point(survey => survey.first.date <= day)
+  survey = try @surveys[..begun].last()
+  if day <= survey.last_day { survey } else { none }
 }
 
 // From the earliest.
@@ -233,8 +241,9 @@ fn Area.surveys(self, days: SurveyDays) -> List<Survey> {
   for reading in @new.sorted_by(reading => reading.date) {
     if edit surveys.last() is some(survey) and @repeats(reading, survey.first, days) {
       if survey.loudest.level < reading.level { survey.loudest = reading }
+      survey.last_day = reading.date
     } else {
-      surveys.push(Survey { first: reading, loudest: reading })
+      surveys.push(Survey { first: reading, loudest: reading, last_day: reading.date })
     }
   }
 
