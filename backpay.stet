@@ -11,7 +11,9 @@ import ./periods {
   Figure, PeriodLength, PeriodTotal, figures_add_up, is_total_by_period, total_by_period,
 }
 import ./shares { Share, add_up_to, is_total_by_area, total_by_area }
-import ./shifts { Move, Shift, Site, a_louder_shift_has_no_less_dose, only_its_days_terms_matter }
+import ./shifts {
+  Move, Shift, Site, Stay, a_louder_shift_has_no_less_dose, only_its_days_terms_matter,
+}
 import ./surveys { Area, Reach, Reading, SurveyDays, SurveyedArea, surveyed }
 import ./terms { Revisions, Schedule, bands_on, formula_on }
 import ./workers {
@@ -85,48 +87,25 @@ pub fn correct(case: Case) -> Correction fails LateDate | Refusal {
   claim if succeeds { result.totals_its_workers() }
   claim if succeeds { add_up_to(result.owed, result.owed_already, result.shares) }
 
-  // Rule 1, for what's returned: no shift is judged by a reading of later machinery.
+  // Rules 1 and 7, for what's returned.
   claim if succeeds {
     every worker in result.workers {
       every shift in worker.shifts {
-        every stay in shift.stays {
-          case.areas.get(stay.area) is some(area)
-            and area.is_unchanged(shift.date, stay.reading.date)
-            and if stay.recorded is some(recorded) { area.is_unchanged(shift.date, recorded.date) }
-        }
+        every stay in shift.stays { case.keeps_to_the_machinery(stay, shift.date) }
       }
     }
   }
 
-  // Rule 7, for what's returned: nor by other machinery at all, if its own was ever measured.
+  // Wherever the next new reading reaches, its survey's loudest is the one used.
   claim if succeeds {
     every worker in result.workers {
       every shift in worker.shifts {
-        every stay in shift.stays {
-          case.areas.get(stay.area) is some(area) and every reading in area.new + area.recorded {
-            if area.is_of_machinery(reading, shift.date) {
-              area.is_of_machinery(stay.reading, shift.date) and not stay.is_outdated
-            }
-          }
-        }
+        every stay in shift.stays { case.gives_the_readings_of(stay, shift.date) }
       }
     }
   }
 
-  // Wherever the next new reading reaches, it's the one used.
-  claim if succeeds {
-    every worker in result.workers {
-      every shift in worker.shifts {
-        every stay in shift.stays {
-          case.areas.get(stay.area) is some(area) and every reading in area.new {
-            if area.reaches_back(reading, shift.date) { stay.reading == reading }
-          }
-        }
-      }
-    }
-  }
-
-  // Each new reading is listed, with just the days that it reaches back to.
+  // Each new reading is listed, with just the days that it reaches back to, or as replaced.
   claim if succeeds { are_new_readings_of(result.new_readings, case.site().areas) }
 
   // Rule 3, for what's returned: each shift has the band for its dose, of those then in force.
@@ -176,6 +155,17 @@ pub fn correct(case: Case) -> Correction fails LateDate | Refusal {
     every shift in worker.shifts {
       every stay in shift.stays { site.has_readings_of(stay, shift.date) }
     }
+  }
+
+  prove every worker in workers {
+    every shift in worker.shifts {
+      every stay in shift.stays {
+        case.keeps_to_the_machinery(stay, shift.date)
+          and case.gives_the_readings_of(stay, shift.date)
+      }
+    }
+  } by {
+    a_stay_has_the_cases_readings(case, stay, shift.date)
   }
 
   proof workers_add_up(workers)
@@ -274,9 +264,42 @@ pub fn Case.site(self) -> Site {
   }
 
   claim identical(result.areas, surveyed(@areas, @days_in_a_survey()))
+  claim every name: Text { result.areas.has(name) == @areas.has(name) }
+  claim every name, area in @areas {
+    result.areas.get(name) is some(place)
+      and place.area == area
+      and place.days == (@survey_days else 1)
+  }
 
   schedule = Schedule.new(@agreement.formula, @agreement.bands, @agreement.revisions)
   Site { schedule, areas: surveyed(@areas, @days_in_a_survey()) }
+}
+
+// Rules 1 and 7: a stay isn't judged by a reading of later machinery, nor by other machinery at all
+// if its own was ever measured.
+pub spec fn Case.keeps_to_the_machinery(self, stay: Stay, day: Date) -> Bool {
+  @areas.get(stay.area) is some(area)
+    and area.is_unchanged(day, stay.reading.date)
+    and (if stay.recorded is some(recorded) { area.is_unchanged(day, recorded.date) })
+    and every reading in area.new + area.recorded {
+      if area.is_of_machinery(reading, day) {
+        area.is_of_machinery(stay.reading, day) and not stay.is_outdated
+      }
+    }
+}
+
+// A stay has the day's reading, or the loudest of that one's survey. Surveys don't come into its
+// recorded reading, nor into either if they last a day (rule 13).
+pub spec fn Case.gives_the_readings_of(self, stay: Stay, day: Date) -> Bool {
+  @areas.get(stay.area) is some(area)
+    and @site().areas.get(stay.area) is some(place)
+    and area.reading_on(day) is some(reading)
+    and place.stands_in(stay.reading, reading)
+    and stay.recorded == area.recorded_on(day)
+    and (if (@survey_days else 1) == 1 { stay.reading == reading })
+    and every next in area.new {
+      if area.reaches_back(next, day) { reading == next }
+    }
 }
 
 // Each of the case's figures is the sum of the workers' own.
@@ -324,15 +347,9 @@ spec fn lists_all_of(listed: [NewReading], name: Str, area: Area) -> Bool {
 }
 
 pub spec fn NewReading.is_true_of(self, areas: Map<Text, SurveyedArea>) -> Bool {
-  place = areas.get(@area) else return false
-  survey = place.survey_on(@reading.date) else return false
-  if not place.area.new.has(@reading) { return false }
-  if @reading != survey.loudest { return @reach == :replaced_by(survey.loudest.date) }
-  @reach is not :replaced_by(_) and every day: Date {
-    if day <= survey.first.date {
-      @reach.includes(day) == place.area.reaches_back(survey.first, day)
-    }
-  }
+  areas.get(@area) is some(place)
+    and place.is_reach_of(@reach, @reading)
+    and if place.days == 1 { @reach == place.area.reach(@reading) }  // Rule 13.
 }
 
 fn outdated_readings(workers: [WorkerCorrection]) -> List<OutdatedReading> {
@@ -382,6 +399,7 @@ pub proof fn more_time_in_a_louder_area(
   move: Move,
 ) {
   require first.agreement == second.agreement, identical(first.areas, second.areas)
+  require first.survey_days == second.survey_days
   require first.shift_at(at) is some(before)
     and second.shift_at(other) is some(after)
     and after.is_after(move, before)
@@ -414,6 +432,7 @@ pub proof fn a_shift_gets_the_terms_of_its_day(
   other: Position,
 ) {
   require unrevised.agreement.revisions.is_empty(), identical(case.areas, unrevised.areas)
+  require case.survey_days == unrevised.survey_days
   require case.shift_at(at) is some(shift)
     and unrevised.shift_at(other) is some(same)
     and identical(shift, same)
@@ -433,6 +452,13 @@ pub proof fn a_shift_gets_the_terms_of_its_day(
     prove two.workers[other.worker].shifts[other.shift] == unrevised.site().correct_shift(shift)
     only_its_days_terms_matter(case.site(), unrevised.site(), shift)
   }
+}
+
+proof fn a_stay_has_the_cases_readings(case: Case, stay: Stay, day: Date) {
+  require case.site().has_readings_of(stay, day)
+
+  claim case.keeps_to_the_machinery(stay, day)
+  claim case.gives_the_readings_of(stay, day)
 }
 
 proof fn workers_add_up(workers: [WorkerCorrection]) {

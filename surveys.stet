@@ -72,12 +72,14 @@ pub spec fn is_last_by(reading: Reading, day: Date, taken: [Reading]) -> Bool {
     and every other in taken { other.date <= reading.date or day < other.date }
 }
 
-pub fn Area.reach(self, reading: Reading) -> Reach {
-  claim every day: Date {
-    if @new.has(reading) and day <= reading.date {
-      result.includes(day) == @reaches_back(reading, day)
-    }
+pub spec fn Area.is_reach_of(self, reach: Reach, reading: Reading) -> Bool {
+  every day: Date {
+    if day <= reading.date { reach.includes(day) == @reaches_back(reading, day) }
   }
+}
+
+pub fn Area.reach(self, reading: Reading) -> Reach {
+  claim if @new.has(reading) { @is_reach_of(result, reading) }
 
   // What's said to stop the reading did happen.
   claim if result is :machine_change(change) { @machine_changes.has(change) }
@@ -197,23 +199,85 @@ pub type SurveyDays = Int where 1 <= it <= 31
 // New readings of one area that repeat one another. The first may also be the loudest.
 pub data Survey { first: Reading, loudest: Reading, last_day: Date }
 
+// True if `reading` is soon enough after `first` to repeat it, and is of the same machinery.
+pub spec fn Area.is_repeat(self, reading: Reading, first: Reading, days: SurveyDays) -> Bool {
+  first.date <= reading.date
+    and reading.date.day_number() < first.date.day_number() + days
+    and @is_unchanged(first.date, reading.date)
+}
+
+pub spec fn Survey.includes(self, day: Date) -> Bool { @first.date <= day and day <= @last_day }
+
+// True if `survey` has just those of `new` that repeat its first, and names the earliest loudest.
+pub spec fn Area.is_survey(self, survey: Survey, new: [Reading], days: SurveyDays) -> Bool {
+  new.has(survey.first)
+    and new.has(survey.loudest)
+    and survey.includes(survey.loudest.date)
+    and new.any(last => last.date == survey.last_day)
+    and (every reading in new {
+      survey.includes(reading.date) == @is_repeat(reading, survey.first, days)
+    })
+    and every reading in new {
+      if survey.includes(reading.date) {
+        reading.level < survey.loudest.level
+          or (reading.level == survey.loudest.level and survey.loudest.date <= reading.date)
+      }
+    }
+}
+
+// Each of `new` is in just one survey. So the earliest begins one, as does the first after each.
+pub spec fn Area.are_surveys(self, surveys: [Survey], new: [Reading], days: SurveyDays) -> Bool {
+  (every survey in surveys { @is_survey(survey, new, days) })
+    and (every reading in new { surveys.any(survey => survey.includes(reading.date)) })
+    and every i in 0..surveys.size {
+      every j in 0..i { surveys[j].last_day < surveys[i].first.date }
+    }
+}
+
 // An area with its new readings grouped, made ready to judge many shifts.
 pub type SurveyedArea {
   pub readonly area: Area,
   pub readonly days: SurveyDays,
   pub readonly surveys: List<Survey>,
 }
+  claim @area.are_surveys(@surveys, @area.new, @days)
 
 pub fn SurveyedArea.new(area: Area, days: SurveyDays) -> SurveyedArea {
+  claim result.area == area and result.days == days
+
   SurveyedArea { area, days, surveys: area.surveys(days) }
 }
 
 pub fn surveyed(areas: Map<Text, Area>, days: SurveyDays = 1) -> Map<Text, SurveyedArea> {
+  claim every name: Text { result.has(name) == areas.has(name) }
+  claim every name, area in areas {
+    result.get(name) is some(place) and place.area == area and place.days == days
+  }
+
   Map.of(areas.entry_list(), entry => (entry.key, SurveyedArea.new(entry.value, days)))
+}
+
+// True if `used` applies in place of `reading`: its survey's loudest, or itself if it's recorded.
+pub spec fn SurveyedArea.stands_in(self, used: Reading, reading: Reading) -> Bool {
+  if not @area.new.has(reading) { return used == reading }
+  @surveys.any(survey => survey.includes(reading.date) and used == survey.loudest)
 }
 
 // The reading that a day's shifts are judged by.
 pub fn SurveyedArea.reading_on(self, day: Date) -> Reading? {
+  claim (result is none) == (@area.reading_on(day) is none)
+  claim if result is some(used) and @area.reading_on(day) is some(reading) {
+    @stands_in(used, reading)
+  }
+
+  // Rules 1, 7 and 12: it's of the same machinery as the reading that it replaces, and no quieter.
+  claim if result is some(used) and @area.reading_on(day) is some(reading) {
+    @area.is_of_machinery(used, reading.date) and reading.level <= used.level
+  }
+
+  // Rule 13.
+  claim if @days == 1 { result == @area.reading_on(day) }
+
   reading = try @area.reading_on(day)
   if @days == 1 { return reading }  // This only saves the search, for every stay of every shift.
 
@@ -221,15 +285,40 @@ pub fn SurveyedArea.reading_on(self, day: Date) -> Reading? {
   @survey_on(reading.date)?.loudest else reading
 }
 
+// True if a new reading is its survey's loudest and `reach` has just the days that the survey's
+// first reaches back to, or if it's another and `reach` names the loudest.
+pub spec fn SurveyedArea.is_reach_of(self, reach: Reach, reading: Reading) -> Bool {
+  @area.new.has(reading) and every survey in @surveys {
+    if survey.includes(reading.date) {
+      if reading == survey.loudest {
+        @area.is_reach_of(reach, survey.first)
+      } else {
+        reach == :replaced_by(survey.loudest.date)
+      }
+    }
+  }
+}
+
 // A survey's loudest reaches back as far as its first would have.
 pub fn SurveyedArea.reach(self, new_reading: Reading) -> Reach {
+  require @area.new.has(new_reading)
+
+  claim @is_reach_of(result, new_reading)
+  claim if @days == 1 { result == @area.reach(new_reading) }  // Rule 13.
+  claim never panics
+
   survey = @survey_on(new_reading.date) else panic("each new reading is in a survey")
   if new_reading != survey.loudest { return :replaced_by(survey.loudest.date) }
   @area.reach(survey.first)
 }
 
 // The survey that was under way on a day, from its first reading to its last.
-pub fn SurveyedArea.survey_on(self, day: Date) -> Survey? {
+fn SurveyedArea.survey_on(self, day: Date) -> Survey? {
+  claim if result is some(survey) { @surveys.has(survey) and survey.includes(day) }
+  claim every survey in @surveys {
+    if survey.includes(day) { result == survey }
+  }
+
   begun = @surveys.partition_point(survey => survey.first.date <= day)
   survey = try @surveys[..begun].last()
   if day <= survey.last_day { survey } else { none }
@@ -237,8 +326,13 @@ pub fn SurveyedArea.survey_on(self, day: Date) -> Survey? {
 
 // From the earliest.
 fn Area.surveys(self, days: SurveyDays) -> List<Survey> {
+  claim @are_surveys(result, @new, days)
+
+  by_date = @new.sorted_by(reading => reading.date)
   var surveys = List<Survey>()
-  for reading in @new.sorted_by(reading => reading.date) {
+  for at, reading in by_date {
+    invariant @are_surveys(surveys, by_date[..at], days)
+
     if edit surveys.last() is some(survey) and @repeats(reading, survey.first, days) {
       if survey.loudest.level < reading.level { survey.loudest = reading }
       survey.last_day = reading.date
@@ -252,6 +346,8 @@ fn Area.surveys(self, days: SurveyDays) -> List<Survey> {
 
 // A reading of other machinery repeats nothing. If it did, the loudest would break rule 1 or 7.
 fn Area.repeats(self, reading: Reading, first: Reading, days: SurveyDays) -> Bool {
+  claim if first.date <= reading.date { result == @is_repeat(reading, first, days) }
+
   reading.date.day_number() - first.date.day_number() < days
     and not @changed_between(first.date, reading.date)
 }
