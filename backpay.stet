@@ -12,7 +12,8 @@ import ./periods {
 }
 import ./shares { Share, add_up_to, is_total_by_area, total_by_area }
 import ./shifts {
-  Move, Shift, Site, Stay, a_louder_shift_has_no_less_dose, only_its_days_terms_matter,
+  Move, Shift, Site, Stay, a_louder_shift_has_no_less_dose, grouping_never_lowers_a_shift,
+  only_its_days_terms_matter,
 }
 import ./surveys { Area, Reach, Reading, SurveyDays, SurveyedArea, surveyed }
 import ./terms { Revisions, Schedule, bands_on, formula_on }
@@ -451,6 +452,34 @@ pub proof fn a_shift_gets_the_terms_of_its_day(
     prove one.workers[at.worker].shifts[at.shift] == case.site().correct_shift(shift)
     prove two.workers[other.worker].shifts[other.shift] == unrevised.site().correct_shift(shift)
     only_its_days_terms_matter(case.site(), unrevised.site(), shift)
+  }
+}
+
+// Rule 12: no shift gets a lower dose, or less pay or rest, with `survey_days` than without it.
+pub proof fn surveys_never_lower_a_shift(case: Case, at: Position) {
+  require case.shift_at(at) is not none
+
+  spec ungrouped = Case { ..case, survey_days: none }
+  claim if correct(ungrouped) returns one and correct(case) returns two {
+    two.workers[at.worker].shifts[at.shift].is_no_worse_than(
+      one.workers[at.worker].shifts[at.shift]
+    )
+  }
+
+  shift = case.shift_at(at) else return
+  if correct(ungrouped) returns one and correct(case) returns two {
+    was = one.workers[at.worker].shifts[at.shift]
+    now = two.workers[at.worker].shifts[at.shift]
+    prove ungrouped.site().schedule.on(shift.date) == case.site().schedule.on(shift.date)
+    grouping_never_lowers_a_shift(ungrouped.site(), case.site(), shift, was, now)
+  }
+}
+
+// Rule 13: a `survey_days` of 1 is the same as none.
+pub proof fn one_day_surveys_change_no_answer(case: Case) {
+  claim if correct(Case { ..case, survey_days: none }) returns plain
+      and correct(Case { ..case, survey_days: 1 }) returns one_day {
+    one_day == plain
   }
 }
 

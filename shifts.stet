@@ -4,7 +4,7 @@ pub module
 part proofs/shifts
 
 import time { Date }
-import ./bands { Allowance, Band, Bands, Owed, band_for }
+import ./bands { Allowance, Band, Bands, Owed, a_higher_dose_never_earns_less, band_for }
 import ./dose { Dose, Exposure, Meter, Minutes }
 import ./periods { Figure }
 import ./shares { Cause, Share, add_up_to, is_in_proportion, share_out }
@@ -326,4 +326,36 @@ pub proof fn only_its_days_terms_matter(first: Site, second: Site, shift: Shift)
     prove every i, stay in one.stays { stay == two.stays[i] }
     prove one.stays == two.stays
   }
+}
+
+pub spec fn ShiftCorrection.is_no_worse_than(self, other: ShiftCorrection) -> Bool {
+  other.dose <= @dose
+    and other.owed.pay <= @owed.pay
+    and other.owed.rest_minutes <= @owed.rest_minutes
+    and other.recorded_dose == @recorded_dose
+}
+
+// Rule 12, for two sites that differ only in how long a survey lasts.
+pub proof fn grouping_never_lowers_a_shift(
+  ungrouped: Site,
+  grouped: Site,
+  shift: Shift,
+  was: ShiftCorrection,
+  now: ShiftCorrection,
+) {
+  require was.corrects(shift, ungrouped), now.corrects(shift, grouped)
+  require ungrouped.schedule.on(shift.date) == grouped.schedule.on(shift.date)
+  require every name, plain in ungrouped.areas {
+    plain.days == 1 and grouped.areas.get(name) is some(place) and place.area == plain.area
+  }
+
+  claim now.is_no_worse_than(was)
+
+  terms = grouped.schedule.on(shift.date)
+  prove ungrouped.are_stays_of(shift, was.stays) and grouped.are_stays_of(shift, now.stays)
+  prove every i, stay in was.stays { now.stays[i].is_as_loud_as(stay) }
+  louder_stays_have_more_energy(terms.meter, was.stays, now.stays)
+  prove was.is_measured_by(terms.meter) and now.is_measured_by(terms.meter)
+  prove was.dose <= now.dose
+  a_higher_dose_never_earns_less(terms.bands, was.dose, now.dose)
 }

@@ -105,3 +105,24 @@ proof fn a_louder_move_adds_energy(
   an_area_counts_once(site, move.from, site.rate(move.from, day) * move.minutes)
   prove site.rate(move.from, day) <= site.rate(move.to, day)
 }
+
+spec fn Stay.is_as_loud_as(self, other: Stay) -> Bool {
+  other.reading.level <= @reading.level
+    and other.minutes == @minutes
+    and other.recorded == @recorded
+}
+
+proof fn louder_stays_have_more_energy(meter: Meter, quiet: [Stay], loud: [Stay]) {
+  require quiet.size == loud.size
+  require every i, stay in quiet { loud[i].is_as_loud_as(stay) }
+
+  claim quiet.sum(stay => stay.energy(meter)) <= loud.sum(stay => stay.energy(meter))
+  claim quiet.sum(stay => stay.recorded_energy(meter))
+    == loud.sum(stay => stay.recorded_energy(meter))
+
+  if quiet.size == 0 { return }
+  last = quiet.size - 1
+  louder_stays_have_more_energy(meter, quiet[..last], loud[..last])
+  prove meter.energy(quiet[last].reading.level, 1) <= meter.energy(loud[last].reading.level, 1)
+  prove quiet[last].energy(meter) <= loud[last].energy(meter)
+}
