@@ -353,9 +353,10 @@ pub proof fn grouping_never_lowers_a_shift(
 
   terms = grouped.schedule.on(shift.date)
   prove ungrouped.are_stays_of(shift, was.stays) and grouped.are_stays_of(shift, now.stays)
+
+  // A reading only gives way to one that's at least as loud.
   prove every i, stay in was.stays { now.stays[i].is_as_loud_as(stay) }
   louder_stays_have_more_energy(terms.meter, was.stays, now.stays)
   prove was.is_measured_by(terms.meter) and now.is_measured_by(terms.meter)
-  prove was.dose <= now.dose
   a_higher_dose_never_earns_less(terms.bands, was.dose, now.dose)
 }
