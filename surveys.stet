@@ -115,7 +115,7 @@ pub fn Area.recorded_on(self, day: Date) -> Reading? {
   @standing_on(day, latest(@recorded, day))
 }
 
-// The reading that applies to a day, after the new survey.
+// The reading that applies to a day, from both lists, before any are grouped into surveys.
 pub fn Area.reading_on(self, day: Date) -> Reading? {
   // Rule 1: no reading is used for a day before a machine change that preceded the reading.
   claim if result is some(reading) {

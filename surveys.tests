@@ -128,3 +128,9 @@ test "a survey's loudest reaches back as far as its first, and replaces the othe
     :machine_change(march(14)),
   ]
 }
+
+test "a longer survey can leave a day quieter, since the next one begins later" {
+  press = area([], [reading(10, 84), reading(12, 84), reading(13, 91)], [])
+  expect SurveyedArea.new(press, 2).reading_on(march(12)) == reading(13, 91)
+  expect SurveyedArea.new(press, 3).reading_on(march(12)) == reading(10, 84)
+}
