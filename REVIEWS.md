@@ -27,3 +27,36 @@ The open question in NOTES.md also moves money. With `survey_days` 7, weld readi
 - If a name is written with JSON escapes, as Python writes it by default, a mistake under it is hard to place. José is shown as `workers.Jos\x5cu00e9.shifts[0].paid`, with no line number.
 - A caller that pushes readings onto `area.new` one at a time pays for the check on dates at every push: 0.4 s for five years of daily readings in one area, and 2.7 s for ten. The compiler warns of it. Building the list first takes 2 ms.
 - An odd cent that's tied goes to the area listed first in that shift's `minutes`, and not in the case's `areas`. NOTES.md could be read either way.
+
+## 2027-01-09, at 565eab7
+
+**No bug found.** This review looked where the one above didn't, and has more cases for the owner.
+
+### What was tried
+- 4,674 random cases with 97,813 shifts. For each, every table of the report but the first was compared with the JSON, and each printed reach with the readings that the shifts got.
+- The same cases, changed in ways whose effect is known. Shuffling the lists, moving every date, and raising every level along with the criterion and the threshold changed no dose, pay or share. Paying a case and running it again left nothing owed. Two runs that carried the banked minutes over gave the same rest days as one. Raising a new reading lowered no shift's dose or pay, which README.md leaves unproved.
+- About 100 more odd inputs, such as numbers that would wrap at 64 bits, a name or field that's repeated by way of an escape or among 70,000 others, a field that's given as both null and a value, and a million open brackets. Each was read rightly or refused.
+- The report with wide, right-to-left, empty and control-character names, and the JSON with the largest dose, allowance and banked rest together.
+- Pipes that stall for 70 s, closed standard streams, and a file of over 1 GiB.
+- 1.3 million shifts with `--shifts` and `--json` (under 3 s), and with a mistake at the very end (refused in under 1 s). Smaller factories with 1,000 bands, and with 48 areas to a shift (2 s at most).
+- The library from another project: the text of its failures, a case that's edited between calls, and `stet prove deps`, which proved its claims there.
+
+### For the owner to decide
+Each of these follows README.md or NOTES.md, and none brings a warning. They begin from examples/factory.json. A shift is 480 minutes in weld with nothing paid, unless it says otherwise.
+
+1. **A pay rise can wipe out the rest.** Add a revision from 2026-01-01 with the same three bands, allowances of 0, 6 and 13, and no `rest_minutes`. The example's 160 minutes and 1 rest day both become 0. Should revised bands have to give `rest_minutes` if the earlier ones did?
+2. **A band that the agreement states in dB can be missed at its own level.** Eight hours at 95 dB is 1007.937%, which a user would enter as a `from_dose` of 1007.94. Add that band, with an allowance of 20, and make weld's new reading 95. A shift's dose is rounded down to 1007.93%, and it's owed 12.00, not 20.00. Should README.md say to round an edge down?
+3. **A loud reading can stop applying the day after it's taken.** Give weld just a new reading of 89.5 on 2026-01-05, and a shift on 01-06 is owed 12.00. Add a new reading of 82 on 2026-11-17, and that shift is judged by the reading from ten months later, and is owed nothing. Should the nearer or the louder of the two apply between surveys?
+4. **A later record ends a new reading.** Shifts on 2026-11-18, 11-20 and 12-01 are owed 36.00. Add a recorded 82 for weld on 11-19, as if the old level had been carried forward in the files, and they're owed 12.00. "New readings" doesn't show where the 89.5 stopped. Should it?
+5. **How a day is split into shifts changes its pay.** On one date, 320 minutes earn 5.00 as one shift, and nothing as two named shifts of 160. 480 minutes earn 12.00 as one, and 10.00 as two of 240. Should a worker's shifts on one date have one dose?
+6. **A day off earns the first band.** Give the first band an allowance of 2. A shift with `"minutes": {}`, or with 0 in every area, is owed 2.00. That matters only where the first band pays. Should a shift with no time be refused, or earn nothing?
+7. **A record of machinery that's gone still clears an area.** Make press's 2023 record 91 dB. A shift in press on 2026-04-01, after the machine change, is owed 12.00. All of it is "due on the recorded levels", though that machinery was never recorded, and press is charged nothing. Pay is the same.
+
+### Size
+Two kinds of case cost more than README.md's figures suggest. Both have 1,000 workers and 1.3 million shifts, and both finished.
+- **Timesheets with a column for every area.** With 30 areas, and 0 minutes in all but two, the case took 11 GB and 11 s. Without the zeros it took 1.4 GB and 2 s. Memory grows with the columns (7 GB for just 100 workers with 200), so leave the zeros out of a large case.
+- **Long histories.** With four areas to a shift, ten years of daily readings and a machine change every week, the case took 42 s. With quarterly readings and yearly changes it took 3 s.
+
+### Smaller things
+- A worker who's named "Total" can be told from the total only by the order of the rows.
+- Null is the same as none for `as_of` and `survey_days`, but refuses the case for `threshold`, `revisions`, `rest_banked` and a shift's `name`, which are optional too.
