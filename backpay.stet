@@ -7,6 +7,7 @@ import time { Date }
 import ./bands { Bands, Owed, a_higher_dose_never_earns_less, band_for, total }
 import ./dates { LateDate, ends_by, late_date }
 import ./dose { Formula, Meter }
+import ./names { are_alike, none_are_alike }
 import ./periods {
   Figure, PeriodLength, PeriodTotal, figures_add_up, is_total_by_period, total_by_period,
 }
@@ -67,7 +68,11 @@ pub fn correct(case: Case) -> Correction fails LateDate | Refusal {
   }
 
   claim succeeds
-    == (is_in_time and every _, worker in case.workers { worker.can_be_corrected(case.site()) })
+    == (is_in_time
+      and none_are_alike(case.workers.keys())
+      and every _, worker in case.workers { worker.can_be_corrected(case.site()) })
+
+  claim if succeeds { result.pays_no_shift_twice() }
 
   // Each worker's own shifts are corrected, by the case's areas and its agreement.
   claim if succeeds {
@@ -301,6 +306,22 @@ pub spec fn Case.gives_the_readings_of(self, stay: Stay, day: Date) -> Bool {
     and every next in area.new {
       if area.reaches_back(next, day) { reading == next }
     }
+}
+
+// Rule 14: a worker and a date, with a name that's alike, pick out just one shift in all the
+// result.
+pub spec fn Correction.pays_no_shift_twice(self) -> Bool {
+  every a, one in @workers {
+    every b, other in @workers {
+      if are_alike(one.name, other.name) {
+        a == b and every i, first in one.shifts {
+          every j, second in other.shifts {
+            if first.date == second.date and are_alike(first.name, second.name) { i == j }
+          }
+        }
+      }
+    }
+  }
 }
 
 // Each of the case's figures is the sum of the workers' own.

@@ -4,6 +4,7 @@ pub module
 import time { Date }
 import ./bands { Owed, total }
 import ./dose { Minutes }
+import ./names { are_alike, is_no_name }
 import ./periods {
   Figure, Period, PeriodLength, PeriodTotal, amount_in, are_in_order, figures_add_up,
   total_by_period,
@@ -251,7 +252,9 @@ spec fn are_distinct(shifts: [Shift]) -> Bool {
   every i in 0..shifts.size {
     every j in 0..i {
       shifts[i].date != shifts[j].date
-        or (shifts[i].name != "" and shifts[j].name != "" and shifts[i].name != shifts[j].name)
+        or not (is_no_name(shifts[i].name)
+          or is_no_name(shifts[j].name)
+          or are_alike(shifts[i].name, shifts[j].name))
     }
   }
 }
