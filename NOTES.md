@@ -17,6 +17,7 @@
 11. Asking for periods changes no other figure.
 12. No shift gets a lower dose, or less pay or rest, with `survey_days` than without it.
 13. With `survey_days` left out or 1, no reading is grouped or replaced, so the setting changes no answer.
+14. Nobody is paid twice for a shift that's entered under alike names.
 
 ## Other rules
 - A day's level comes from the first of these that there is. With none of them, the case is refused.
@@ -50,4 +51,4 @@
 - A new rest day belongs to the period that completes it, counting from the worker's banked minutes through their periods in date order.
 - A date after `as_of` refuses the case even in an area that no shift lists or on a revision that no shift falls under, and it's reported ahead of any shift that can't be corrected. An `as_of` of null is the same as none.
 - One bad shift refuses the whole case, so a partial total is never mistaken for the full one. An unknown JSON field or a repeated name does too.
-- Names are matched exactly, including case and spaces.
+- Two workers with alike names refuse the case even if they share no date. That's reported after a date that's past `as_of`, and ahead of any shift that can't be corrected.

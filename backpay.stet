@@ -7,7 +7,7 @@ import time { Date }
 import ./bands { Bands, Owed, a_higher_dose_never_earns_less, band_for, total }
 import ./dates { LateDate, ends_by, late_date }
 import ./dose { Formula, Meter }
-import ./names { are_alike, none_are_alike }
+import ./names { AlikeWorkers, alike_workers, are_alike, none_are_alike }
 import ./periods {
   Figure, PeriodLength, PeriodTotal, figures_add_up, is_total_by_period, total_by_period,
 }
@@ -61,8 +61,9 @@ pub data Correction is Json {
   workers: List<WorkerCorrection>,
 }
 
-// Fails for a date after `as_of`, or else for the first shift that can't be corrected.
-pub fn correct(case: Case) -> Correction fails LateDate | Refusal {
+// Fails for a date after `as_of`, or else for two workers with alike names, or else for the first
+// shift that can't be corrected.
+pub fn correct(case: Case) -> Correction fails LateDate | AlikeWorkers | Refusal {
   spec is_in_time = if case.as_of is some(as_of) {
     ends_by(as_of, case.agreement.revisions, case.areas, case.workers)
   }
@@ -72,7 +73,7 @@ pub fn correct(case: Case) -> Correction fails LateDate | Refusal {
       and none_are_alike(case.workers.keys())
       and every _, worker in case.workers { worker.can_be_corrected(case.site()) })
 
-  claim if succeeds { result.pays_no_shift_twice() }
+  claim if succeeds { has_no_shift_twice(result.workers) }
 
   // Each worker's own shifts are corrected, by the case's areas and its agreement.
   claim if succeeds {
@@ -136,10 +137,10 @@ pub fn correct(case: Case) -> Correction fails LateDate | Refusal {
     fail late
   }
 
+  if alike_workers(case.workers.keys()) is some(alike) { fail alike }
+
   site = case.site()
-  workers = case.workers.entry_list().map(entry => {
-    correct_worker(site, case.agreement.rest_day_minutes, entry.key, entry.value)
-  })
+  workers = correct_workers(site, case.agreement.rest_day_minutes, case.workers)
 
   prove every i, worker in workers {
     every share in worker.shares { site.has_new_reading(share.area) }
@@ -174,6 +175,7 @@ pub fn correct(case: Case) -> Correction fails LateDate | Refusal {
     a_stay_has_the_cases_readings(case, stay, shift.date)
   }
 
+  proof distinct_shifts_are_listed_once(case.workers, workers)
   proof workers_add_up(workers)
   Correction {
     owed: total(workers.map(worker => worker.owed)),
@@ -187,7 +189,8 @@ pub fn correct(case: Case) -> Correction fails LateDate | Refusal {
 }
 
 // The same as `correct`, with the `periods` of the case and of each worker filled in.
-pub fn correct_by_period(case: Case, length: PeriodLength) -> Correction fails LateDate | Refusal {
+pub fn correct_by_period(case: Case, length: PeriodLength) -> Correction
+    fails LateDate | AlikeWorkers | Refusal {
   // Rule 11.
   claim if succeeds { result.only_adds_periods_to(correct(case)) }
   claim if correct(case) returns _ { succeeds }
@@ -310,9 +313,9 @@ pub spec fn Case.gives_the_readings_of(self, stay: Stay, day: Date) -> Bool {
 
 // Rule 14: a worker and a date, with a name that's alike, pick out just one shift in all the
 // result.
-pub spec fn Correction.pays_no_shift_twice(self) -> Bool {
-  every a, one in @workers {
-    every b, other in @workers {
+pub spec fn has_no_shift_twice(workers: [WorkerCorrection]) -> Bool {
+  every a, one in workers {
+    every b, other in workers {
       if are_alike(one.name, other.name) {
         a == b and every i, first in one.shifts {
           every j, second in other.shifts {
@@ -332,6 +335,27 @@ pub spec fn Correction.totals_its_workers(self) -> Bool {
     and @owed_already.pay.units == @workers.sum(worker => worker.owed_already.pay.units)
     and @owed_already.rest_minutes == @workers.sum(worker => worker.owed_already.rest_minutes)
     and is_total_by_area(@shares, @workers.flat_map(worker => worker.shares))
+}
+
+fn correct_workers(
+  site: Site,
+  rest_day: RestDayMinutes,
+  workers: Map<Text, Worker>,
+) -> List<WorkerCorrection> {
+  claim succeeds == every _, worker in workers { worker.can_be_corrected(site) }
+  claim if succeeds {
+    result.size == workers.size and every i, entry in workers.entry_list() {
+      result[i].name == entry.key and result[i].corrects(entry.value, site, rest_day)
+    }
+  }
+
+  claim if succeeds {
+    every i, entry in workers.entry_list() {
+      every j, shift in entry.value.shifts { result[i].shifts[j] == site.correct_shift(shift) }
+    }
+  }
+
+  workers.entry_list().map(entry => correct_worker(site, rest_day, entry.key, entry.value))
 }
 
 fn new_readings(areas: Map<Text, SurveyedArea>) -> List<NewReading> {
@@ -509,6 +533,26 @@ proof fn a_stay_has_the_cases_readings(case: Case, stay: Stay, day: Date) {
 
   claim case.keeps_to_the_machinery(stay, day)
   claim case.gives_the_readings_of(stay, day)
+}
+
+proof fn distinct_shifts_are_listed_once(given: Map<Text, Worker>, workers: [WorkerCorrection]) {
+  require none_are_alike(given.keys()), workers.size == given.size
+  require every i, entry in given.entry_list() {
+    workers[i].name == entry.key and workers[i].settles(entry.value)
+  }
+
+  claim has_no_shift_twice(workers)
+
+  prove every a, one in workers { one.name == given.keys()[a] }
+  prove every a, one in workers {
+    every i, first in one.shifts {
+      every j, second in one.shifts {
+        if first.date == second.date and are_alike(first.name, second.name) { i == j }
+      }
+    }
+  } by {
+    prove one.settles(given.entry_list()[a].value)
+  }
 }
 
 proof fn workers_add_up(workers: [WorkerCorrection]) {

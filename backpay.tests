@@ -43,6 +43,22 @@ test "one shift without a level refuses the whole case" {
   expect correct(case) fails Refusal { worker: "Bo", .. }
 }
 
+test "two workers with alike names refuse the case, even if they share no date" {
+  case = case_of([
+    ("Ann", Worker { shifts: [shift(10, [("press", 480)])] }),
+    ("Bo", Worker { shifts: [] }),
+    (" ann", Worker { shifts: [] }),
+  ])
+  expect correct(case) fails AlikeWorkers { first: "Ann", second: " ann" }
+  expect correct_by_period(case, :year) fails AlikeWorkers { first: "Ann", second: " ann" }
+}
+
+test "areas with alike names are separate areas" {
+  var case = case_of([("Ann", Worker { shifts: [shift(10, [("Press", 480)])] })])
+  case.areas["Press"] = area([], [reading(20, 85)], [])
+  expect correct(case).shares == [share("Press", 5, 20)]
+}
+
 test "a late date is the reason given, even if it leaves a shift without a level" {
   var case = case_of([("Ann", Worker { shifts: [shift(9, [("press", 480)])] })])
   case.areas["press"] = area([reading(21, 82)], [reading(20, 88)], [10])

@@ -2,6 +2,7 @@
 pub module
 
 import time { Date }
+import unicode { name_key }
 import ./bands { Owed, total }
 import ./dose { Minutes }
 import ./names { are_alike, is_no_name }
@@ -264,22 +265,24 @@ fn repeated_date(shifts: [Shift]) -> Date? {
 
   var days = Set<Date>(), seen = Set<(Date, Text)>()
   for at, shift in shifts {
+    invariant are_distinct(shifts[..at])
     invariant every earlier in shifts[..at] {
-      days.has(earlier.date) and seen.has((earlier.date, earlier.name))
+      days.has(earlier.date) and seen.has((earlier.date, name_key(earlier.name)))
     }
 
     invariant every day in days { shifts[..at].any(earlier => earlier.date == day) }
     invariant every key in seen {
-      shifts[..at].any(earlier => key == (earlier.date, earlier.name))
+      shifts[..at].any(earlier => key == (earlier.date, name_key(earlier.name)))
     }
 
+    name = name_key(shift.name)
     if days.has(shift.date) {
-      one_is_unnamed = shift.name == "" or seen.has((shift.date, ""))
-      if one_is_unnamed or seen.has((shift.date, shift.name)) { return shift.date }
+      one_is_unnamed = name == "" or seen.has((shift.date, ""))
+      if one_is_unnamed or seen.has((shift.date, name)) { return shift.date }
     }
 
     days.add(shift.date)
-    seen.add((shift.date, shift.name))
+    seen.add((shift.date, name))
   }
 
   none
