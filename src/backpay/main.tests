@@ -652,3 +652,62 @@ test "a shift with another name or on another day is paid too, as it's named" wi
     expect correction.workers[0].shifts[1].name == name
   })
 }
+
+const bands_without_rest = `[{ "name": "none", "from_dose": 0, "allowance": 0 },`
+  + ` { "name": "noisy", "from_dose": 100, "allowance": 6 },`
+  + ` { "name": "severe", "from_dose": 200, "allowance": 13 }]`
+
+fn revision(from: Str, field: Str, value: Str) -> Text {
+  "\{ \"from\": \"{from}\", \"{field}\": {value} }"
+}
+
+// One field of the correction, as it's printed.
+fn printed_json(input: Str, field: Str) -> Text {
+  json.parse(run_command("--json", input: input).stdout).at(field).json()
+}
+
+// Returns the report for a case that has to be accepted.
+fn report_of(input: Str, options: Str = "") -> Text {
+  run = run_command(options, input: input)
+  expect (run.exit_code, run.stderr[..]) == (0, "")
+  run.stdout
+}
+
+const rest_warning = "\nWarning: revisions that end all rest\nFrom\n2026-01-01\n"
+
+test "revised bands that earn no rest bring a warning" with scenarios {
+  with_tool(() => {
+    bands = bands_without_rest.replace(" }", each(" }", `, "rest_minutes": 0 }`))
+    input = revised(example, [revision("2026-01-01", "bands", bands)])
+    expect correction_of(input).owed == Owed { pay: 36, rest_minutes: 0 }
+    expect report_of(input).ends_with("2025-02-03 to 2025-02-03\n" + rest_warning)
+    expect printed_json(input, "revisions_ending_rest") == `["2026-01-01"]`
+  })
+}
+
+test "revised bands bring no warning if one of them earns rest" with scenarios {
+  with_tool(() => {
+    bands = bands_without_rest.replace("13 }", `13, "rest_minutes": 60 }`)
+    input = revised(example, [revision("2026-01-01", "bands", bands)])
+    expect correction_of(input).owed == Owed { pay: 36, rest_minutes: 160 }
+    expect not report_of(input).contains("end all rest")
+    expect printed_json(input, "revisions_ending_rest") == "[]"
+  })
+}
+
+test "each revision that ends rest is listed by date, even with no shift under it" with scenarios {
+  with_tool(() => {
+    doc = json.parse(example)
+    own = doc.at("agreement")
+    input = revised(example, [
+      revision("2026-06-01", "bands", bands_without_rest),
+      revision("2026-03-11", "bands", own.at("bands").json()),
+      revision("2026-04-01", "formula", own.at("formula").json()),
+      revision("2026-02-01", "bands", bands_without_rest),
+      revision("2026-01-01", "bands", bands_without_rest),
+    ])
+    expect correction_of(input).owed == Owed { pay: 34, rest_minutes: 100 }
+    expect report_of(input).ends_with(rest_warning + "2026-06-01\n")
+    expect printed_json(input, "revisions_ending_rest") == `["2026-01-01","2026-06-01"]`
+  })
+}
