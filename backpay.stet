@@ -4,7 +4,7 @@ pub module
 
 import json { Json }
 import time { Date }
-import ./bands { Bands, Owed, a_higher_dose_never_earns_less, band_for, total }
+import ./bands { Bands, Owed, a_higher_dose_never_earns_less, band_for, earn_rest, total }
 import ./dates { LateDate, ends_by, late_date }
 import ./dose { Formula, Meter }
 import ./names { AlikeWorkers, alike_workers, are_alike, none_are_alike }
@@ -17,7 +17,7 @@ import ./shifts {
   only_its_days_terms_matter,
 }
 import ./surveys { Area, Reach, Reading, SurveyDays, SurveyedArea, surveyed }
-import ./terms { Revisions, Schedule, bands_on, formula_on }
+import ./terms { Revisions, Schedule, are_ends_of_rest, bands_on, formula_on }
 import ./workers {
   Refusal, RestDayMinutes, Worker, WorkerCorrection, correct_worker,
   only_remeasured_areas_are_responsible, periods_add_up,
@@ -32,6 +32,10 @@ pub data Agreement {
 
 pub fn Agreement.formula_on(self, day: Date) -> Formula { formula_on(day, @formula, @revisions) }
 pub fn Agreement.bands_on(self, day: Date) -> Bands { bands_on(day, @bands, @revisions) }
+
+pub spec fn Agreement.stops_rest_between(self, early: Date, late: Date) -> Bool {
+  early < late and earn_rest(@bands_on(early)) and not earn_rest(@bands_on(late))
+}
 
 // Areas and workers are by name.
 pub data Case is Json {
@@ -58,6 +62,7 @@ pub data Correction is Json {
   periods: List<PeriodTotal>? = none,  // From the earliest, if they were asked for.
   new_readings: List<NewReading>,
   outdated_readings: List<OutdatedReading>,
+  revisions_ending_rest: List<Date> = [],  // From the earliest.
   workers: List<WorkerCorrection>,
 }
 
@@ -128,6 +133,21 @@ pub fn correct(case: Case) -> Correction fails LateDate | AlikeWorkers | Refusal
   claim if succeeds {
     every share in result.shares {
       case.areas.get(share.area) is some(area) and area.new.size > 0
+    }
+  }
+
+  claim if succeeds {
+    are_ends_of_rest(result.revisions_ending_rest, case.agreement.bands, case.agreement.revisions)
+  }
+
+  // Rest that could be earned on one day never stops by a later one without a warning between them.
+  claim if succeeds {
+    every early: Date {
+      every late: Date {
+        if case.agreement.stops_rest_between(early, late) {
+          result.revisions_ending_rest.any(day => early < day and day <= late)
+        }
+      }
     }
   }
 

@@ -23,6 +23,8 @@ pub fn Band.is_above(self, lower: Band) -> Bool {
     and lower.rest_minutes <= @rest_minutes
 }
 
+pub fn earn_rest(bands: [Band]) -> Bool { bands.any(band => band.rest_minutes > 0) }
+
 pub spec fn is_in_band(bands: [Band], at: Int, dose: Dose) -> Bool {
   bands[at].from_dose <= dose and (at == bands.size - 1 or dose < bands[at + 1].from_dose)
 }

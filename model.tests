@@ -43,6 +43,8 @@ table Rates | noisy: (Int, Int) | severe: (Int, Int) {
   higher    | (600, 20)         | (1400, 90)
   lower     | (100, 5)          | (200, 10)
   flat      | (700, 30)         | (700, 30)
+  no_rest   | (600, 0)          | (1300, 0)
+  top_rest  | (600, 0)          | (1300, 60)
 }
 
 data Revised { rule: Rule?, rates: Rates? }
@@ -357,6 +359,17 @@ test "each new reading is listed with the model's reach" (world: World) {
 
   listed = correct(Case { ..world.case(), workers: Map() }).new_readings
   expect listed.map(new => (new.area, new.reading.date, new.reach)) == expected
+}
+
+test "there's a warning for just the days on which the model stops giving rest" (world: World) {
+  var expected = List<Date>(), yesterday = Rates.usual
+  for day in 0..day_count {
+    today = world.terms(day).1
+    if today is :no_rest and yesterday is not :no_rest { expected.push(march(day + 1)) }
+    yesterday = today
+  }
+
+  expect correct(Case { ..world.case(), workers: Map() }).revisions_ending_rest == expected
 }
 
 test "survey_days lowers no shift's dose, pay or rest, and leaves its recorded dose" (

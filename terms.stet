@@ -4,7 +4,7 @@ pub module
 part proofs/terms
 
 import time { Date }
-import ./bands { Bands }
+import ./bands { Bands, earn_rest }
 import ./dose { Formula, Meter }
 
 // From the start of its date, each thing that it gives replaces the whole of what was in force.
@@ -106,4 +106,33 @@ pub fn bands_on(day: Date, own: Bands, revisions: Revisions) -> Bands {
 
   given = revisions.filter(revision => revision.from <= day and revision.bands is not none)
   given.max_by(revision => revision.from)?.bands else own
+}
+
+// True if the last bands from before `day`, or else the agreement's `own`, earn some rest.
+pub spec fn had_rest_before(day: Date, own: Bands, revisions: [Revision]) -> Bool {
+  (if every revision in revisions { revision.bands is none or day <= revision.from } {
+    earn_rest(own)
+  })
+    and every revision in revisions {
+      if revision.bands is some(bands) and revision.from < day and every other in revisions {
+        other.bands is none or other.from <= revision.from or day <= other.from
+      } {
+        earn_rest(bands)
+      }
+    }
+}
+
+pub spec fn Revision.ends_rest(self, own: Bands, revisions: [Revision]) -> Bool {
+  @bands is some(bands) and not earn_rest(bands) and had_rest_before(@from, own, revisions)
+}
+
+// True if `days` has just the dates of the revisions that end all rest, from the earliest.
+pub spec fn are_ends_of_rest(days: [Date], own: Bands, revisions: [Revision]) -> Bool {
+  (every revision in revisions {
+    days.has(revision.from) == revision.ends_rest(own, revisions)
+  })
+    and (every day in days { revisions.any(revision => revision.from == day) })
+    and every i in 0..days.size {
+      every j in 0..i { days[j] < days[i] }
+    }
 }
