@@ -4,7 +4,7 @@ pub module
 
 import json { Json }
 import time { Date }
-import ./bands { Bands, Owed, a_higher_dose_never_earns_less, band_for, earn_rest, total }
+import ./bands { Bands, Owed, a_higher_dose_never_earns_less, band_for, total }
 import ./dates { LateDate, ends_by, late_date }
 import ./dose { Formula, Meter }
 import ./names { AlikeWorkers, alike_workers, are_alike, none_are_alike }
@@ -17,7 +17,10 @@ import ./shifts {
   only_its_days_terms_matter,
 }
 import ./surveys { Area, Reach, Reading, SurveyDays, SurveyedArea, surveyed }
-import ./terms { Revisions, Schedule, are_ends_of_rest, bands_on, formula_on }
+import ./terms {
+  Revisions, Schedule, are_ends_of_rest, bands_on, formula_on, rest_only_stops_on,
+  revisions_ending_rest,
+}
 import ./workers {
   Refusal, RestDayMinutes, Worker, WorkerCorrection, correct_worker,
   only_remeasured_areas_are_responsible, periods_add_up,
@@ -32,10 +35,6 @@ pub data Agreement {
 
 pub fn Agreement.formula_on(self, day: Date) -> Formula { formula_on(day, @formula, @revisions) }
 pub fn Agreement.bands_on(self, day: Date) -> Bands { bands_on(day, @bands, @revisions) }
-
-pub spec fn Agreement.stops_rest_between(self, early: Date, late: Date) -> Bool {
-  early < late and earn_rest(@bands_on(early)) and not earn_rest(@bands_on(late))
-}
 
 // Areas and workers are by name.
 pub data Case is Json {
@@ -140,15 +139,8 @@ pub fn correct(case: Case) -> Correction fails LateDate | AlikeWorkers | Refusal
     are_ends_of_rest(result.revisions_ending_rest, case.agreement.bands, case.agreement.revisions)
   }
 
-  // Rest that could be earned on one day never stops by a later one without a warning between them.
   claim if succeeds {
-    every early: Date {
-      every late: Date {
-        if case.agreement.stops_rest_between(early, late) {
-          result.revisions_ending_rest.any(day => early < day and day <= late)
-        }
-      }
-    }
+    rest_only_stops_on(result.revisions_ending_rest, case.agreement.bands, case.agreement.revisions)
   }
 
   // This comes first, since a mistyped date can also leave some shift without a level.
@@ -204,6 +196,7 @@ pub fn correct(case: Case) -> Correction fails LateDate | AlikeWorkers | Refusal
     shares: total_by_area(workers.flat_map(worker => worker.shares)),
     new_readings: new_readings(site.areas),
     outdated_readings: outdated_readings(workers),
+    revisions_ending_rest: revisions_ending_rest(case.agreement.bands, case.agreement.revisions),
     workers,
   }
 }

@@ -23,8 +23,6 @@ pub fn Band.is_above(self, lower: Band) -> Bool {
     and lower.rest_minutes <= @rest_minutes
 }
 
-pub fn earn_rest(bands: [Band]) -> Bool { bands.any(band => band.rest_minutes > 0) }
-
 pub spec fn is_in_band(bands: [Band], at: Int, dose: Dose) -> Bool {
   bands[at].from_dose <= dose and (at == bands.size - 1 or dose < bands[at + 1].from_dose)
 }
@@ -37,6 +35,17 @@ pub fn band_for(bands: Bands, dose: Dose) -> Band {
 
   at = bands.find_last_where(band => band.from_dose <= dose) else panic("the first band is from 0")
   bands[at]
+}
+
+pub fn earn_rest(bands: Bands) -> Bool {
+  // True just if there's a dose that earns some.
+  claim if result {
+    bands.any(band => band_for(bands, band.from_dose).rest_minutes > 0)
+  }
+
+  claim every dose: Dose { result or band_for(bands, dose).rest_minutes == 0 }
+
+  bands.any(band => band.rest_minutes > 0)
 }
 
 pub proof fn a_higher_dose_never_earns_less(bands: Bands, low: Dose, high: Dose) {

@@ -136,3 +136,48 @@ pub spec fn are_ends_of_rest(days: [Date], own: Bands, revisions: [Revision]) ->
       every j in 0..i { days[j] < days[i] }
     }
 }
+
+// Revised bands that leave out `rest_minutes` earn none, which is easy to do by mistake.
+pub fn revisions_ending_rest(own: Bands, revisions: Revisions) -> List<Date> {
+  claim are_ends_of_rest(result, own, revisions)
+  claim rest_only_stops_on(result, own, revisions)
+
+  by_date = revisions.sorted_by(revision => revision.from)
+  prove every i in 0..by_date.size {
+    every j in 0..i { by_date[j].from < by_date[i].from }
+  }
+
+  var days = List<Date>(), had_rest = earn_rest(own)
+  for at, revision in by_date {
+    invariant at == by_date.size or had_rest == had_rest_before(by_date[at].from, own, by_date)
+    invariant every done in by_date[..at] { days.has(done.from) == done.ends_rest(own, by_date) }
+    invariant every day in days { by_date[..at].any(done => done.from == day) }
+    invariant every i in 0..days.size {
+      every j in 0..i { days[j] < days[i] }
+    }
+
+    bands = revision.bands else continue
+    if had_rest and not earn_rest(bands) { days.push(revision.from) }
+    had_rest = earn_rest(bands)
+  }
+
+  prove every revision in revisions {
+    had_rest_before(revision.from, own, revisions) == had_rest_before(revision.from, own, by_date)
+  }
+
+  proof ends_of_rest_miss_no_stop(days, own, revisions)
+  days
+}
+
+// If rest can be earned on one day and not on a later one, one of `days` is between them.
+pub spec fn rest_only_stops_on(days: [Date], own: Bands, revisions: Revisions) -> Bool {
+  every early: Date {
+    every late: Date {
+      if early < late
+          and earn_rest(bands_on(early, own, revisions))
+          and not earn_rest(bands_on(late, own, revisions)) {
+        days.any(day => early < day and day <= late)
+      }
+    }
+  }
+}

@@ -30,3 +30,16 @@ test "two revisions can't share a date, even if they revise different things" {
   bands = Revision { from: march(10), bands: higher_bands }
   expect Revisions.of([formula, Revision { ..bands, from: march(11) }, bands]) is none
 }
+
+test "a revision only ends rest that the bands before it earned" {
+  no_rest: Bands = [three_bands[0]]
+  first_day = Date.of(1, 1, 1) else panic("it's a date")
+  expect revisions_ending_rest(no_rest, [Revision { from: march(10), bands: no_rest }]).is_empty()
+  expect revisions_ending_rest(three_bands, [Revision { from: first_day, bands: no_rest }])
+    == [first_day]
+  expect revisions_ending_rest(no_rest, [
+    Revision { from: march(12), bands: no_rest },
+    Revision { from: march(11), formula: strict },
+    Revision { from: march(10), bands: three_bands },
+  ]) == [march(12)]
+}

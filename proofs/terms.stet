@@ -1,4 +1,5 @@
-// Shows that the terms stay as they are from one revision to the next.
+// Shows that the terms stay as they are from one revision to the next, and so rest only stops at
+// one.
 part of terms
 
 proof fn terms_last_until_revised(
@@ -53,4 +54,48 @@ proof fn same_revisions_give_the_same_terms(
     r => r.from <= day and r.bands is not none,
     r => r.from <= other and r.bands is not none,
   )
+}
+
+proof fn ends_of_rest_miss_no_stop(days: [Date], own: Bands, revisions: Revisions) {
+  require are_ends_of_rest(days, own, revisions)
+
+  claim rest_only_stops_on(days, own, revisions)
+
+  prove every early: Date {
+    every late: Date {
+      if early < late
+          and earn_rest(bands_on(early, own, revisions))
+          and not earn_rest(bands_on(late, own, revisions)) {
+        days.any(day => early < day and day <= late)
+      }
+    }
+  } by {
+    some_revision_ended_rest(own, revisions, early, late)
+  }
+}
+
+proof fn some_revision_ended_rest(own: Bands, revisions: Revisions, early: Date, late: Date) {
+  require early < late
+  require earn_rest(bands_on(early, own, revisions)), not earn_rest(bands_on(late, own, revisions))
+
+  claim revisions.any(revision => {
+    early < revision.from and revision.from <= late and revision.ends_rest(own, revisions)
+  })
+
+  // It's the first of those between the two days that earn none.
+  without_rest = revisions.filter(revision => {
+    early < revision.from
+      and revision.from <= late
+      and revision.bands is some(bands)
+      and not earn_rest(bands)
+  })
+
+  given = revisions.filter(revision => revision.from <= late and revision.bands is not none)
+  prove given.size > 0
+  last = given.max_by(revision => revision.from) else return
+  prove last.bands == bands_on(late, own, revisions)
+  prove early < last.from
+  prove without_rest.has(last)
+  first = without_rest.min_by(revision => revision.from) else return
+  prove first.ends_rest(own, revisions)
 }

@@ -10,6 +10,7 @@ pub fn summary(correction: Correction) -> Text {
   if correction.periods is not none { sections.push(periods(correction)) }
   sections.push(areas(correction))
   if not correction.outdated_readings.is_empty() { sections.push(outdated_readings(correction)) }
+  if not correction.revisions_ending_rest.is_empty() { sections.push(ends_of_rest(correction)) }
   sections.join("\n")
 }
 
@@ -72,6 +73,12 @@ fn outdated_readings(correction: Correction) -> Text {
   }
 
   section("Warning: readings used after the machinery had changed", rows, [:left, :left, :right])
+}
+
+fn ends_of_rest(correction: Correction) -> Text {
+  var rows: List<List<Text>> = [["From"]]
+  for day in correction.revisions_ending_rest { rows.push(["{day}"]) }
+  section("Warning: revisions that end all rest", rows, [:left])
 }
 
 // A row for every shift, so that a worker can check their own.
