@@ -711,3 +711,59 @@ test "each revision that ends rest is listed by date, even with no shift under i
     expect printed_json(input, "revisions_ending_rest") == `["2026-01-01","2026-06-01"]`
   })
 }
+
+fn with_weld_dated_2016(input: Str) -> Text {
+  input.replace(`"2026-11-17", "level": 89.5`, `"2016-11-17", "level": 89.5`)
+}
+
+const record_warning = "\nWarning: new readings that are older than a record\n"
+  + "Area  Measured      dB  Later record\n"
+
+const mistyped_row = "weld  2016-11-17  89.5  2023-05-02\n"
+
+test "a new reading that's older than a record brings a warning" with scenarios {
+  with_tool(() => {
+    input = with_weld_dated_2016(each(copy example, example_as_of("2026-11-17")))
+    expect correction_of(input).owed == Owed { pay: 19, rest_minutes: 80 }
+    expect report_of(input).ends_with(record_warning + mistyped_row)
+    expect printed_json(input, "readings_before_records")
+      == `[{"area":"weld","reading":{"date":"2016-11-17","level":89.5},`
+        + `"record":{"date":"2023-05-02","level":85.0}}]`
+  })
+}
+
+test "the example's JSON has both lists of slips, and they're empty" with scenarios {
+  with_tool(() => {
+    expect printed_json(example, each("revisions_ending_rest", "readings_before_records")) == "[]"
+  })
+}
+
+fn cy_with_weld_records(records: [(Str, Str)]) -> Text {
+  with_readings(cy_welding(["2026-11-18", "2026-11-20", "2026-12-01"], []), weld_record, records)
+}
+
+test "the warning gives the first later record, wherever that's listed" with scenarios {
+  with_tool(() => {
+    input = cy_with_weld_records([("2026-12-05", "83"), ("2026-11-19", "82")])
+    expect correction_of(input).owed == Owed { pay: 12, rest_minutes: 60 }
+    expect report_of(input).ends_with(record_warning + "weld  2026-11-17  89.5  2026-11-19\n")
+  })
+}
+
+test "a record from the day of a new reading brings no warning" with scenarios {
+  with_tool(() => {
+    input = cy_with_weld_records([("2026-11-17", "82")])
+    expect correction_of(input).owed == Owed { pay: 36, rest_minutes: 180 }
+    expect not report_of(input).contains("Warning")
+  })
+}
+
+test "the three warnings come in order, and before the shifts" with scenarios {
+  with_tool(() => {
+    input =
+      revised(with_weld_dated_2016(example), [revision("2026-01-01", "bands", bands_without_rest)])
+    expect report_of(input, "--shifts {each("", "--by year")}").contains(
+      "2025-02-03 to 2025-02-03\n" + rest_warning + record_warning + mistyped_row + "\nShifts\n"
+    )
+  })
+}
