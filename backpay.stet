@@ -53,6 +53,10 @@ pub data NewReading { area: Text, reading: Reading, reach: Reach }
 // the first to the last may have been louder or quieter than it says.
 pub data OutdatedReading { area: Text, reading: Reading, first_shift: Date, last_shift: Date }
 
+// A new reading that's older than a record of its area, as when its year is mistyped. `record` is
+// the first of those, and may have been used in its place.
+pub data ReadingBeforeRecord { area: Text, reading: Reading, record: Reading }
+
 pub data Correction is Json {
   owed: Owed,
   new_rest_days: Int,
@@ -61,7 +65,8 @@ pub data Correction is Json {
   periods: List<PeriodTotal>? = none,  // From the earliest, if they were asked for.
   new_readings: List<NewReading>,
   outdated_readings: List<OutdatedReading>,
-  revisions_ending_rest: List<Date> = [],  // From the earliest.
+  revisions_ending_rest: List<Date> = [],                   // From the earliest.
+  readings_before_records: List<ReadingBeforeRecord> = [],  // In the order of `new_readings`.
   workers: List<WorkerCorrection>,
 }
 
@@ -141,6 +146,10 @@ pub fn correct(case: Case) -> Correction fails LateDate | AlikeWorkers | Refusal
 
   claim if succeeds {
     rest_only_stops_on(result.revisions_ending_rest, case.agreement.bands, case.agreement.revisions)
+  }
+
+  claim if succeeds {
+    are_readings_before_records(result.readings_before_records, case.areas)
   }
 
   // This comes first, since a mistyped date can also leave some shift without a level.
@@ -409,6 +418,25 @@ pub spec fn NewReading.is_true_of(self, areas: Map<Text, SurveyedArea>) -> Bool 
   areas.get(@area) is some(place)
     and place.is_reach_of(@reach, @reading)
     and if place.days == 1 { @reach == place.area.reach(@reading) }  // Rule 13.
+}
+
+// Just the new readings that have a later record are listed, each with the first such record.
+pub spec fn are_readings_before_records(
+  listed: [ReadingBeforeRecord],
+  areas: Map<Text, Area>,
+) -> Bool {
+  (every entry in listed {
+    areas.get(entry.area) is some(area)
+      and area.new.has(entry.reading)
+      and area.is_next_record(entry.record, entry.reading.date)
+  })
+    and every name, area in areas {
+      every reading in area.new {
+        if area.recorded.any(record => reading.date < record.date) {
+          listed.any(entry => entry.area == name and entry.reading == reading)
+        }
+      }
+    }
 }
 
 fn outdated_readings(workers: [WorkerCorrection]) -> List<OutdatedReading> {

@@ -1,7 +1,7 @@
 // Compares the library with a plain model, which walks the calendar a day at a time. The world is
 // small, so that dates often tie, and its levels are 3 dB apart, so that its doses are exact.
 import time { Date }
-import ./backpay { Agreement, Case, correct, correct_by_period }
+import ./backpay { Agreement, Case, ReadingBeforeRecord, correct, correct_by_period }
 import ./bands { Allowance, Band, Bands, Owed }
 import ./dose { Formula, Minutes }
 import ./periods { PeriodLength }
@@ -370,6 +370,44 @@ test "there's a warning for just the days on which the model stops giving rest" 
   }
 
   expect correct(Case { ..world.case(), workers: Map() }).revisions_ending_rest == expected
+}
+
+test "each new reading that has a later record in the model is listed, in order" (world: World) {
+  var expected = List<ReadingBeforeRecord>()
+  for at, diary in world.diaries {
+    for day, entry in diary.days {
+      new = entry.new else continue
+      for later in day + 1..day_count {
+        record = diary.recorded(later) else continue
+        expected.push(ReadingBeforeRecord {
+          area: names[at],
+          reading: reading(day + 1, new.level),
+          record: reading(later + 1, record.level),
+        })
+
+        break
+      }
+    }
+  }
+
+  expect correct(Case { ..world.case(), workers: Map() }).readings_before_records == expected
+}
+
+test "once an area has a new reading, no shift goes by a record without a warning" (world: World) {
+  if world.owed() is none { return }
+  case = world.case()
+  correction = correct(case)
+  for worked in correction.workers[0].shifts {
+    for stay in worked.stays {
+      new = case.areas[stay.area].new
+      if new.has(stay.reading) { continue }
+      for overridden in new.filter(taken => taken.date <= worked.date) {
+        expect correction.readings_before_records.any(
+          entry => entry.area == stay.area and entry.reading == overridden
+        )
+      }
+    }
+  }
 }
 
 test "survey_days lowers no shift's dose, pay or rest, and leaves its recorded dose" (

@@ -72,6 +72,13 @@ pub spec fn is_last_by(reading: Reading, day: Date, taken: [Reading]) -> Bool {
     and every other in taken { other.date <= reading.date or day < other.date }
 }
 
+// True if `record` is the first of the recorded readings that were taken after `day`.
+pub spec fn Area.is_next_record(self, record: Reading, day: Date) -> Bool {
+  @recorded.has(record)
+    and day < record.date
+    and every other in @recorded { other.date <= day or record.date <= other.date }
+}
+
 pub spec fn Area.is_reach_of(self, reach: Reach, reading: Reading) -> Bool {
   every day: Date {
     if day <= reading.date { reach.includes(day) == @reaches_back(reading, day) }
