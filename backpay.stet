@@ -206,6 +206,7 @@ pub fn correct(case: Case) -> Correction fails LateDate | AlikeWorkers | Refusal
     new_readings: new_readings(site.areas),
     outdated_readings: outdated_readings(workers),
     revisions_ending_rest: revisions_ending_rest(case.agreement.bands, case.agreement.revisions),
+    readings_before_records: readings_before_records(case.areas),
     workers,
   }
 }
@@ -418,6 +419,31 @@ pub spec fn NewReading.is_true_of(self, areas: Map<Text, SurveyedArea>) -> Bool 
   areas.get(@area) is some(place)
     and place.is_reach_of(@reach, @reading)
     and if place.days == 1 { @reach == place.area.reach(@reading) }  // Rule 13.
+}
+
+fn readings_before_records(areas: Map<Text, Area>) -> List<ReadingBeforeRecord> {
+  claim are_readings_before_records(result, areas)
+
+  areas.entry_list().flat_map(entry => readings_before_records_in(entry.key, entry.value))
+}
+
+fn readings_before_records_in(name: Str, area: Area) -> List<ReadingBeforeRecord> {
+  claim every entry in result {
+    entry.area == name
+      and area.new.has(entry.reading)
+      and area.is_next_record(entry.record, entry.reading.date)
+  }
+
+  claim every reading in area.new {
+    if area.recorded.any(record => reading.date < record.date) {
+      result.any(entry => entry.reading == reading)
+    }
+  }
+
+  by_date = area.new.sorted_by(reading => reading.date)
+  by_date.filter_map(reading => {
+    ReadingBeforeRecord { area: name, reading, record: try area.next_record(reading.date) }
+  })
 }
 
 // Just the new readings that have a later record are listed, each with the first such record.

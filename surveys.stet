@@ -178,6 +178,14 @@ fn Area.last_taken(self, day: Date) -> Reading? {
   if recorded is some(other) and new.date < other.date { other } else { new }
 }
 
+// The first recorded reading from after a day, whatever machinery it measured.
+pub fn Area.next_record(self, day: Date) -> Reading? {
+  claim (result is none) == every record in @recorded { record.date <= day }
+  claim if result is some(record) { @is_next_record(record, day) }
+
+  @recorded.filter(record => day < record.date).min_by(record => record.date)
+}
+
 // True if the machinery on the `last` day wasn't that of the `first`.
 pub fn Area.changed_between(self, first: Date, last: Date) -> Bool {
   claim result == not @is_unchanged(first, last)

@@ -767,3 +767,11 @@ test "the three warnings come in order, and before the shifts" with scenarios {
     )
   })
 }
+
+test "a correction that was saved before it had the lists of slips still reads" {
+  correction = backpay.correct(json.decode_strict<Case>(example))
+  saved =
+    json.encode(correction).replace(`"revisions_ending_rest":[],"readings_before_records":[],`, "")
+  expect not saved.contains("records")
+  expect json.decode_strict<Correction>(saved) == correction
+}

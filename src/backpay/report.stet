@@ -11,6 +11,10 @@ pub fn summary(correction: Correction) -> Text {
   sections.push(areas(correction))
   if not correction.outdated_readings.is_empty() { sections.push(outdated_readings(correction)) }
   if not correction.revisions_ending_rest.is_empty() { sections.push(ends_of_rest(correction)) }
+  if not correction.readings_before_records.is_empty() {
+    sections.push(readings_before_records(correction))
+  }
+
   sections.join("\n")
 }
 
@@ -79,6 +83,15 @@ fn ends_of_rest(correction: Correction) -> Text {
   var rows: List<List<Text>> = [["From"]]
   for day in correction.revisions_ending_rest { rows.push(["{day}"]) }
   section("Warning: revisions that end all rest", rows, [:left])
+}
+
+fn readings_before_records(correction: Correction) -> Text {
+  var rows: List<List<Text>> = [["Area", "Measured", "dB", "Later record"]]
+  for new in correction.readings_before_records {
+    rows.push([new.area, "{new.reading.date}", "{new.reading.level}", "{new.record.date}"])
+  }
+
+  section("Warning: new readings that are older than a record", rows, [:left, :left, :right])
 }
 
 // A row for every shift, so that a worker can check their own.
