@@ -775,3 +775,47 @@ test "a correction that was saved before it had the lists of slips still reads" 
   expect not saved.contains("records")
   expect json.decode_strict<Correction>(saved) == correction
 }
+
+// Cy is the only worker, and has one shift with these minutes on 2026-04-01.
+fn cy_with_minutes(minutes: Str, paid: Int = 0) -> Text {
+  shifts = weld_shifts([("2026-04-01", paid, 0)]).replace(`{ "weld": 480 }`, minutes)
+  example_with_workers(`"Cy": { ` + shifts + " }")
+}
+
+fn cy_off_work(paid: Int = 0) -> Text { cy_with_minutes(each("\{}", `{ "weld": 0 }`), paid) }
+
+fn with_first_band(input: Str, earnings: Str) -> Text {
+  input.replace(`"allowance": 0 }`, earnings + " }")
+}
+
+fn expect_no_time_refusal(input: Str) {
+  message = refusal_of(input)
+  expect message.contains("Cy's shift on 2026-04-01") and message.contains("no time")
+}
+
+test "a day off is accepted while the first band earns nothing" with scenarios {
+  with_tool(() => { expect correction_of(cy_off_work()).owed == Owed {} })
+}
+
+test "a day off is refused if the first band earns anything, even once it's paid" with scenarios {
+  with_tool(() => {
+    earnings = each(`"allowance": 2`, `"allowance": 0, "rest_minutes": 5`)
+    expect_no_time_refusal(with_first_band(cy_off_work(paid: each(0, 2)), earnings))
+  })
+}
+
+test "a day off goes by the first band that's in force on its date" with scenarios {
+  with_tool(() => {
+    bands = with_first_band(higher_bands, `"allowance": 2`)
+    input = cy_off_work()
+    expect correction_of(revised(input, [revision("2026-04-02", "bands", bands)])).owed == Owed {}
+    expect_no_time_refusal(revised(input, [revision("2026-04-01", "bands", bands)]))
+  })
+}
+
+test "a minute's work earns the first band, even with no dose" with scenarios {
+  with_tool(() => {
+    input = with_first_band(cy_with_minutes(`{ "weld": 1 }`), `"allowance": 2`)
+    expect correction_of(input.replace("89.5", each("89.5", "70"))).owed == Owed { pay: 2 }
+  })
+}
