@@ -100,6 +100,15 @@ pub fn correct(case: Case) -> Correction fails LateDate | AlikeWorkers | Refusal
     }
   }
 
+  // Rule 15, for what's returned.
+  claim if succeeds {
+    every i, entry in case.workers.entry_list() {
+      every j, shift in entry.value.shifts {
+        if shift.has_no_time() { result.workers[i].shifts[j].owed == Owed {} }
+      }
+    }
+  }
+
   claim if succeeds { result.totals_its_workers() }
   claim if succeeds { add_up_to(result.owed, result.owed_already, result.shares) }
 

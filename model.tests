@@ -37,14 +37,16 @@ table Rule   | criterion: Level | threshold: Level | full: Int {
   from_85_db | 85               | 85               | 32
 }
 
-// The cents and minutes of rest for a dose of 100%, and for 200%.
-table Rates | noisy: (Int, Int) | severe: (Int, Int) {
-  usual     | (500, 20)         | (1200, 60)
-  higher    | (600, 20)         | (1400, 90)
-  lower     | (100, 5)          | (200, 10)
-  flat      | (700, 30)         | (700, 30)
-  no_rest   | (600, 0)          | (1300, 0)
-  top_rest  | (600, 0)          | (1300, 60)
+// The cents and minutes of rest for any dose, for one of 100%, and for 200%.
+table Rates | quiet: (Int, Int) | noisy: (Int, Int) | severe: (Int, Int) {
+  usual     | (0, 0)            | (500, 20)         | (1200, 60)
+  higher    | (0, 0)            | (600, 20)         | (1400, 90)
+  lower     | (0, 0)            | (100, 5)          | (200, 10)
+  flat      | (0, 0)            | (700, 30)         | (700, 30)
+  no_rest   | (0, 0)            | (600, 0)          | (1300, 0)
+  top_rest  | (0, 0)            | (600, 0)          | (1300, 60)
+  base_pay  | (1, 0)            | (500, 20)         | (1200, 60)
+  base_rest | (0, 1)            | (500, 20)         | (1200, 60)
 }
 
 data Revised { rule: Rule?, rates: Rates? }
@@ -187,12 +189,33 @@ fn World.earned(self, day: Int, noise: Int) -> (Int, Int) {
   } else if noise >= rule.full {
     rates.noisy
   } else {
-    (0, 0)
+    rates.quiet
   }
 }
 
-// The cents and minutes of rest that are owed, or none if a shift has no level.
+fn World.would_pay_a_day_off(self, day: Int) -> Bool {
+  @rota[day] is some(worked) and worked.hours == [0, 0] and @terms(day).1.quiet != (0, 0)
+}
+
+// Why the case is refused, if it is.
+fn World.refusal(self) -> Refusal? {
+  for day, entry in @rota {
+    worked = entry else continue
+    refusal = Refusal { worker: "Ann", date: march(day + 1), reason: :no_time }
+    if @would_pay_a_day_off(day) { return refusal }
+    for at, diary in @diaries {
+      if worked.hours[at] > 0 and diary.loudness(day, @survey_days) is none {
+        return Refusal { ..refusal, reason: :missing_level(:no_reading(names[at])) }
+      }
+    }
+  }
+
+  none
+}
+
+// The cents and minutes of rest that are owed, or none if the case is refused.
 fn World.owed(self) -> (Int, Int)? {
+  if @refusal() is not none { return none }
   var cents = 0, rest = 0
   for day, entry in @rota {
     worked = entry else continue
@@ -214,6 +237,7 @@ fn World.owed(self) -> (Int, Int)? {
 
 // The cents and minutes of rest that each area is responsible for.
 fn World.blame(self) -> [(Int, Int); 2]? {
+  if @refusal() is not none { return none }
   var blame = [(0, 0), (0, 0)]
   for day, entry in @rota {
     worked = entry else continue
@@ -252,9 +276,10 @@ fn Rule.formula(self) -> Formula {
 
 fn Rates.bands(self) -> Bands {
   [quiet, noisy, severe] = three_bands else panic("there are three")
+  first = Band { ..quiet, allowance: Allowance.units(@quiet.0), rest_minutes: @quiet.1 }
   lower = Band { ..noisy, allowance: Allowance.units(@noisy.0), rest_minutes: @noisy.1 }
   upper = Band { ..severe, allowance: Allowance.units(@severe.0), rest_minutes: @severe.1 }
-  if self is :flat { [quiet, lower] } else { [quiet, lower, upper] }
+  if self is :flat { [first, lower] } else { [first, lower, upper] }
 }
 
 fn World.case(self) -> Case {
@@ -294,8 +319,12 @@ fn World.case(self) -> Case {
 
 test "the library agrees with the model" (world: World) {
   (cents, rest) = world.owed() else {
-    expect correct(world.case()) fails Refusal { reason: :missing_level(:no_reading(_)), .. }
-    return
+    _ = correct(world.case()) catch Refusal(refusal) {
+      expect refusal == world.refusal()
+      return
+    }
+
+    panic("the model refuses this case")
   }
 
   correction = correct(world.case())
@@ -463,6 +492,7 @@ test "listing areas with 0 minutes changes nothing in a correction" (world: Worl
 }
 
 test "with no new readings, no area is responsible" (world: World) {
+  if List.filled_by(day_count, day => world.would_pay_a_day_off(day)).has(true) { return }
   var case = world.case()
   for (name, diary) in [("press", world.diaries[0]), ("weld", world.diaries[1])] {
     case.areas[name] = area([reading(1, diary.first.level)], [], [3])

@@ -51,8 +51,9 @@ pub data ShiftCorrection {
 pub type MissingLevel = unknown_area(Text) | no_reading(Text)
 
 pub fn Site.correct_shift(self, shift: Shift) -> ShiftCorrection fails MissingLevel {
-  claim succeeds == @has_levels_for(shift)
+  claim succeeds == @can_correct(shift)
   claim if succeeds { result.corrects(shift, self) }
+  claim if succeeds and shift.has_no_time() { result.owed == Owed {} }  // Rule 15.
 
   stays = @stays(shift)
   terms = @schedule.on(shift.date)
@@ -78,6 +79,16 @@ pub fn Site.correct_shift(self, shift: Shift) -> ShiftCorrection fails MissingLe
     owed_already,
     shares,
   }
+}
+
+pub spec fn Site.can_correct(self, shift: Shift) -> Bool {
+  first = @schedule.on(shift.date).bands[0]
+  @has_levels_for(shift)
+    and if shift.has_no_time() { first.allowance == 0 and first.rest_minutes == 0 }
+}
+
+pub spec fn Shift.has_no_time(self) -> Bool {
+  every _, minutes in @minutes { minutes == 0 }
 }
 
 pub spec fn Site.has_levels_for(self, shift: Shift) -> Bool {

@@ -33,7 +33,7 @@ pub data WorkerCorrection {
 
 // A shift that can't be corrected, and why.
 pub data Refusal { worker: Text, date: Date, reason: Reason }
-pub type Reason = repeated_shift | missing_level(MissingLevel)
+pub type Reason = repeated_shift | missing_level(MissingLevel) | no_time
 
 Refusal is Shown {
   fn text(self) -> Text {
@@ -41,6 +41,7 @@ Refusal is Shown {
       :repeated_shift => "it's listed twice. Two shifts on one day each need their own name"
       :missing_level(:unknown_area(area)) => "there's no area called \"{area}\""
       :missing_level(:no_reading(area)) => "no reading of \"{area}\" applies that far back"
+      :no_time => "it has no time in any area, but the first band would give it pay or rest"
     }
 
     "{@worker}'s shift on {@date}: {problem}"
@@ -188,7 +189,7 @@ pub spec fn WorkerCorrection.amount(self, figure: Figure) -> Int {
 }
 
 pub spec fn Worker.can_be_corrected(self, site: Site) -> Bool {
-  are_distinct(@shifts) and every shift in @shifts { site.has_levels_for(shift) }
+  are_distinct(@shifts) and every shift in @shifts { site.can_correct(shift) }
 }
 
 // All that holds of a corrected worker.
