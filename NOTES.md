@@ -18,6 +18,7 @@
 12. No shift gets a lower dose, or less pay or rest, with `survey_days` than without it.
 13. With `survey_days` left out or 1, no reading is grouped or replaced, so the setting changes no answer.
 14. Nobody is paid twice for a shift that's entered under alike names.
+15. A shift with no time is never owed pay or rest.
 
 ## Other rules
 - A day's level comes from the first of these that there is. With none of them, the case is refused.

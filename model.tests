@@ -453,13 +453,19 @@ test "survey_days lowers no shift's dose, pay or rest, and leaves its recorded d
 
 test "each shift gets what it would in a case that had only its day's terms" (world: World) {
   if world.owed() is none { return }
-  var unrevised = world.case()
-  unrevised.agreement.revisions = []
-  for i, corrected in correct(world.case()).workers[0].shifts {
+  for corrected in correct(world.case()).workers[0].shifts {
+    var unrevised = world.case()
+    unrevised.agreement.revisions = []
     (rule, rates) = world.terms(corrected.date.day - 1)
     unrevised.agreement.formula = rule.formula()
     unrevised.agreement.bands = rates.bands()
-    expect correct(unrevised).workers[0].shifts[i] == corrected
+
+    // These terms could refuse a day off on another date.
+    unrevised.workers["Ann"].shifts.retain(
+      other => other.date == corrected.date or other.minutes.values().sum() > 0
+    )
+    expect correct(unrevised).workers[0].shifts.first_where(same => same.date == corrected.date)
+      == corrected
   }
 }
 

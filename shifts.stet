@@ -50,13 +50,19 @@ pub data ShiftCorrection {
 // Guessing a level would underpay without anyone noticing, so a shift that lacks one is refused.
 pub type MissingLevel = unknown_area(Text) | no_reading(Text)
 
-pub fn Site.correct_shift(self, shift: Shift) -> ShiftCorrection fails MissingLevel {
+// A day off, on a date when even the first band earns pay or rest.
+pub data NoTime {}
+
+pub fn Site.correct_shift(self, shift: Shift) -> ShiftCorrection fails MissingLevel | NoTime {
   claim succeeds == @can_correct(shift)
   claim if succeeds { result.corrects(shift, self) }
   claim if succeeds and shift.has_no_time() { result.owed == Owed {} }  // Rule 15.
 
   stays = @stays(shift)
   terms = @schedule.on(shift.date)
+  first = terms.bands[0]
+  if stays.is_empty() and (first.allowance > 0 or first.rest_minutes > 0) { fail NoTime {} }
+
   dose = dose_of(terms.meter, stays)
   band = band_for(terms.bands, dose)
   owed = band.owed_after(shift.paid, shift.rest_credited)

@@ -11,7 +11,7 @@ import ./periods {
   total_by_period,
 }
 import ./shares { Share, add_up_to, is_total_by_area, total_by_area }
-import ./shifts { MissingLevel, Shift, ShiftCorrection, Site }
+import ./shifts { MissingLevel, NoTime, Shift, ShiftCorrection, Site }
 
 pub type RestDayMinutes = Minutes where it >= 1
 
@@ -68,8 +68,13 @@ pub fn correct_worker(
   }
 
   shifts = worker.shifts.map(shift => {
-    site.correct_shift(shift) catch missing {
-      fail Refusal { worker: name, date: shift.date, reason: :missing_level(missing) }
+    site.correct_shift(shift) catch problem {
+      reason: Reason = match problem {
+        MissingLevel(missing) => :missing_level(missing)
+        NoTime(_) => :no_time
+      }
+
+      fail Refusal { worker: name, date: shift.date, reason }
     }
   })
 
