@@ -819,3 +819,40 @@ test "a minute's work earns the first band, even with no dose" with scenarios {
     expect correction_of(input.replace("89.5", each("89.5", "70"))).owed == Owed { pay: 2 }
   })
 }
+
+// The example with Bo renamed to a JSON string's `contents`, and a mistake in Bo's last shift.
+fn mistake_under(contents: Str) -> Text {
+  example.replace(`"Bo"`, "\"{contents}\"").replace(`"paid": 3.00`, `"paid": -1`)
+}
+
+test "a mistake under a worker's escaped name is placed as for the plain name" with scenarios {
+  with_tool(() => {
+    (escaped, plain) = each((`Jos\u00e9`, "José"), (`\ud842\udfb7\u7530`, "𠮷田"))
+    message = refusal_of(mistake_under(escaped))
+    expect message.contains("workers.{plain}.shifts[2].paid")
+    expect message == refusal_of(mistake_under(plain))
+  })
+}
+
+test "so is a mistake under an area's escaped name" with scenarios {
+  with_tool(() => {
+    added = `"areas": { "Schwei\u00dfen": { "recorded": [], "machine_changes": [],`
+      + ` "new": [{ "date": "2026-11-17", "level": 161 }] },`
+    input = example.replace(`"areas": {`, added)
+    expect refusal_of(input).contains("areas.Schweißen.new[0].level")
+    expect refusal_of(input) == refusal_of(input.replace(`\u00df`, "ß"))
+  })
+}
+
+test "a control character in a name stays escaped" with scenarios {
+  with_tool(() => {
+    (escaped, shown) = each(
+      (`\n`, `\x5cn`),
+      (`\u001b`, `\x5cu001b`),
+      (`\u007f`, `\x5cu007f`),
+      (`\u009b`, `\xc2\x9b`),
+      (`\u202e`, `\xe2\x80\xae`),
+    )
+    expect refusal_of(mistake_under(`Jos\u00e9` + escaped)).contains("workers.José{shown}.shifts")
+  })
+}
