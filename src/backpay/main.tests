@@ -856,3 +856,50 @@ test "a control character in a name stays escaped" with scenarios {
     expect refusal_of(mistake_under(`Jos\u00e9` + escaped)).contains("workers.José{shown}.shifts")
   })
 }
+
+// Two ways to write the same part of a name in JSON.
+table Spelling | plain: Str | escaped: Str {
+  letter       | `a`        | `\u0061`
+  accented     | `é`        | `\u00e9`
+  cyrillic     | `Ж`        | `\u0416`
+  capital_hex  | `ß`        | `\u00DF`
+  pair         | `𠮷`       | `\ud842\udfb7`
+  replacement  | `�`        | `\ufffd`
+  apostrophe   | `'`        | `\u0027`
+  slash        | `/`        | `\/`
+  quote        | `\"`       | `\u0022`
+  backslash    | `\\`       | `\u005c`
+  no_escape    | `\\u00e9`  | `\u005cu00e9`
+  line_break   | `\n`       | `\u000a`
+}
+
+// What to replace in the example, in which NAME is the name and Bo already has it.
+table Mistake     | right: Str      | wrong: Str {
+  out_of_range    | `"paid": 3.00`  | `"paid": -1`
+  wrong_type      | `"paid": 3.00`  | `"paid": "NAME"`
+  missing         | `"paid": 3.00,` | ""
+  unknown_field   | `"paid": 3.00`  | "\"paid\": 3,\n\"NAME\": 1"
+  half_a_pair     | `"paid": 3.00`  | `"paid": 3, "name": "\ud842\u00e9"`
+  repeated_worker | `"Ann"`         | `"NAME"`
+  in_minutes      | `"weld": 480`   | `"NAME": 4800`
+  in_an_area      | `"pack": {`     | `"NAME": { "new": 1 }, "pack": {`
+  unknown_area    | `"weld": 480`   | `"NAME": 480`
+  not_json        | `"paid": 3.00`  | `"paid": \u0033`
+}
+
+// A message cuts a long name short, and escapes reach that length sooner.
+type Repeats = Int where 1 <= it <= 30
+
+test "how a name is spelled in the JSON never changes a refusal" (
+  parts: [(Spelling, Bool); 3],
+  repeats: Repeats,
+  mistake: Mistake,
+) with scenarios {
+  input = example.replace(`"Bo"`, `"NAME"`).replace(mistake.right, mistake.wrong)
+  plain = parts.map(((part, _)) => part.plain).join("")
+  mixed = parts.map(((part, is_plain)) => if is_plain { part.plain } else { part.escaped }).join("")
+  with_tool(() => {
+    expect refusal_of(input.replace("NAME", mixed.repeat(repeats)))
+      == refusal_of(input.replace("NAME", plain.repeat(repeats)))
+  })
+}
