@@ -52,4 +52,5 @@
 - A new rest day belongs to the period that completes it, counting from the worker's banked minutes through their periods in date order.
 - A date after `as_of` refuses the case even in an area that no shift lists or on a revision that no shift falls under, and it's reported ahead of any shift that can't be corrected. An `as_of` of null is the same as none.
 - One bad shift refuses the whole case, so a partial total is never mistaken for the full one. An unknown JSON field or a repeated name does too.
+- A mistake in the JSON is placed by its names as they read, however they were escaped. Quotes, backslashes and control characters are shown escaped, and a line or a column is that of the text as it was given.
 - Two workers with alike names refuse the case even if they share no date. That's reported after a date that's past `as_of`, and ahead of any shift that can't be corrected.

@@ -7,6 +7,7 @@ import io
 import json
 import system
 import backpay/periods { PeriodLength }
+import ./escapes
 import ./report
 
 // Works out the noise allowances and rest days that are owed after a new survey.
@@ -28,7 +29,19 @@ fn read_case(file: cli.File?) -> Case {
   input = io.reader_or_stdin(file?.path()).read_all() catch e { fail Failure.read_failed("{e}") }
 
   // Strictly, since skipping a misspelled field or a repeated name would change what's paid.
-  json.decode_strict<Case>(input) catch e { fail Failure.refused(e.public_message()) }
+  json.decode_strict<Case>(input) catch e { fail Failure.refused(describe(e, input)) }
+}
+
+// A path shows names as they were written, and may cut one short in the middle of an escape, so
+// it's found again in plain text. The rest is kept, since a column has to be the real input's.
+fn describe(take mistake: json.Error, input: [u8]) -> Text {
+  if mistake.path.has('\\') {
+    _ = json.decode_strict<Case>(escapes.spelled_plainly(input)) catch same {
+      mistake.path = same.path
+    }
+  }
+
+  mistake.public_message()
 }
 
 fn format_correction(correction: Correction, options: Options) -> Text {

@@ -903,3 +903,10 @@ test "how a name is spelled in the JSON never changes a refusal" (
       == refusal_of(input.replace("NAME", plain.repeat(repeats)))
   })
 }
+
+test "a column is the real input's, even after an escaped name on its line" with scenarios {
+  with_tool(() => {
+    expect refusal_of(`{"workers":{"Jos\u00e9":{"año":1}}}`)
+      .contains(`"workers.José.año": line 1: the name at column 26 isn't allowed here`)
+  })
+}
