@@ -1,8 +1,5 @@
 # Notes
 
-## Open question
-- Should a machine change end a survey? The ticket for `survey_days` doesn't mention one, but a survey that ran across a change would break rule 1 or rule 7. So the change ends it, and the next reading begins a survey with a full `survey_days` of its own. The other choice would be to give that one only the days that were left.
-
 ## Rules that must always hold
 1. No reading, new or recorded, reaches back past a change to that area's machinery.
 2. More time in a louder area never lowers a shift's dose.
@@ -27,7 +24,7 @@
   3. The first later recorded reading of that machinery.
   4. The last earlier reading, with a warning that names the area and the dates.
 - If that's a new reading, the loudest of its survey applies in its place, and on a tie the earliest of the loudest. The shift, and any warning, show the loudest's own date and level.
-- An area's earliest new reading begins a survey, which lasts `survey_days` days, counting its first, unless a change to that area's machinery ends it sooner. The first new reading after it has ended begins the next. Recorded readings are in no survey, and don't end one.
+- An area's earliest new reading begins a survey, which lasts `survey_days` days, counting its first, unless a change to that area's machinery ends it sooner. The first new reading after it has ended begins the next, which has a full `survey_days` of its own. Recorded readings are in no survey, and don't end one.
 - A larger `survey_days` can pay less than a smaller one above 1, since it moves the days on which later surveys begin.
 - A day's recorded level is found by the same four steps, from the recorded readings alone, and brings no warning. An area that has none counts as having added all of its dose.
 - A survey's loudest reading reaches back from the survey's first until a machine change or an earlier new reading stops it. With neither, it covers every shift given, however old. A recorded reading doesn't stop it, since the old levels are what was found to be wrong. The survey's other readings are listed as replaced by it.
