@@ -180,10 +180,19 @@ def expect_section(report, title, expected):
         assert line.split() == words, f"{title}: expected {words}, but got {line}"
 
 
+def readings_before_records(areas):
+    for name, area in areas.items():
+        for new in sorted(area["new"], key=lambda reading: reading["date"]):
+            later = [record["date"] for record in area["recorded"] if record["date"] > new["date"]]
+            if later:
+                yield [name, new["date"], f"{new['level']:.1f}", min(later)]
+
+
 def check(areas, revisions, options, survey_days=None):
     agreement = {**written({"formula": FORMULA, "bands": BANDS}), "rest_day_minutes": 480}
     if revisions:
         agreement["revisions"] = [{"from": day, **written(new)} for day, new in revisions.items()]
+    warned = list(readings_before_records(areas))
     case = {"agreement": agreement, "areas": areas, "workers": workers}
     if survey_days:
         case["survey_days"] = survey_days
@@ -213,6 +222,7 @@ def check(areas, revisions, options, survey_days=None):
     largest_first = sorted(sorted(by_area), key=by_area.get, reverse=True)
     area_rows = [row(name, *by_area[name]) for name in largest_first]
     expect_section(report, "Areas responsible", area_rows + [already_due])
+    expect_section(report, "Warning: new readings that are older than a record", warned)
 
 
 names = [f"area-{n}" for n in range(60)]
