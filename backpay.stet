@@ -16,7 +16,7 @@ import ./shifts {
   Move, Shift, Site, Stay, a_louder_shift_has_no_less_dose, grouping_never_lowers_a_shift,
   only_its_days_terms_matter,
 }
-import ./surveys { Area, Reach, Reading, SurveyDays, SurveyedArea, surveyed }
+import ./surveys { Area, Reach, Reading, SurveyDays, SurveyedArea, first_after, surveyed }
 import ./terms {
   Revisions, Schedule, are_ends_of_rest, bands_on, formula_on, rest_only_stops_on,
   revisions_ending_rest,
@@ -449,10 +449,27 @@ fn readings_before_records_in(name: Str, area: Area) -> List<ReadingBeforeRecord
     }
   }
 
+  records = area.recorded.sorted_by(record => record.date)
   by_date = area.new.sorted_by(reading => reading.date)
-  by_date.filter_map(reading => {
-    ReadingBeforeRecord { area: name, reading, record: try area.next_record(reading.date) }
-  })
+  var listed = List<ReadingBeforeRecord>()
+  for at, reading in by_date {
+    invariant every entry in listed {
+      entry.area == name
+        and area.new.has(entry.reading)
+        and area.is_next_record(entry.record, entry.reading.date)
+    }
+
+    invariant every done in by_date[..at] {
+      if area.recorded.any(record => done.date < record.date) {
+        listed.any(entry => entry.reading == done)
+      }
+    }
+
+    record = first_after(records, reading.date) else continue
+    listed.push(ReadingBeforeRecord { area: name, reading, record })
+  }
+
+  listed
 }
 
 // Just the new readings that have a later record are listed, each with the first such record.

@@ -178,12 +178,20 @@ fn Area.last_taken(self, day: Date) -> Reading? {
   if recorded is some(other) and new.date < other.date { other } else { new }
 }
 
-// The first recorded reading from after a day, whatever machinery it measured.
-pub fn Area.next_record(self, day: Date) -> Reading? {
-  claim (result is none) == every record in @recorded { record.date <= day }
-  claim if result is some(record) { @is_next_record(record, day) }
+// The first of `by_date`, which is in that order, to be taken after a day.
+pub fn first_after(by_date: [Reading], day: Date) -> Reading? {
+  proved require every i in 0..by_date.size {
+    every j in 0..i { by_date[j].date <= by_date[i].date }
+  }
 
-  @recorded.filter(record => day < record.date).min_by(record => record.date)
+  claim (result is none) == every reading in by_date { reading.date <= day }
+  claim if result is some(first) {
+    by_date.has(first)
+      and day < first.date
+      and every other in by_date { other.date <= day or first.date <= other.date }
+  }
+
+  by_date.get(by_date.partition_point(reading => reading.date <= day))
 }
 
 // True if the machinery on the `last` day wasn't that of the `first`.
