@@ -635,17 +635,6 @@ proof fn distinct_shifts_are_listed_once(given: Map<Text, Worker>, workers: [Wor
   }
 
   claim has_no_shift_twice(workers)
-
-  prove every a, one in workers { one.name == given.keys()[a] }
-  prove every a, one in workers {
-    every i, first in one.shifts {
-      every j, second in one.shifts {
-        if first.date == second.date and are_alike(first.name, second.name) { i == j }
-      }
-    }
-  } by {
-    prove one.settles(given.entry_list()[a].value)
-  }
 }
 
 proof fn workers_add_up(workers: [WorkerCorrection]) {

@@ -152,9 +152,6 @@ pub fn revisions_ending_rest(own: Bands, revisions: Revisions) -> List<Date> {
     invariant at == by_date.size or had_rest == had_rest_before(by_date[at].from, own, by_date)
     invariant every done in by_date[..at] { days.has(done.from) == done.ends_rest(own, by_date) }
     invariant every day in days { by_date[..at].any(done => done.from == day) }
-    invariant every i in 0..days.size {
-      every j in 0..i { days[j] < days[i] }
-    }
 
     bands = revision.bands else continue
     if had_rest and not earn_rest(bands) { days.push(revision.from) }

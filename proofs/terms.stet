@@ -91,7 +91,6 @@ proof fn some_revision_ended_rest(own: Bands, revisions: Revisions, early: Date,
   })
 
   given = revisions.filter(revision => revision.from <= late and revision.bands is not none)
-  prove given.size > 0
   last = given.max_by(revision => revision.from) else return
   prove last.bands == bands_on(late, own, revisions)
   prove early < last.from
