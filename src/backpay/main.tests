@@ -899,8 +899,22 @@ test "how a name is spelled in the JSON never changes a refusal" (
   plain = parts.map(((part, _)) => part.plain).join("")
   mixed = parts.map(((part, is_plain)) => if is_plain { part.plain } else { part.escaped }).join("")
   with_tool(() => {
-    expect refusal_of(input.replace("NAME", mixed.repeat(repeats)))
-      == refusal_of(input.replace("NAME", plain.repeat(repeats)))
+    given = refusal_of(input.replace("NAME", mixed.repeat(repeats)))
+    expected = refusal_of(input.replace("NAME", plain.repeat(repeats)))
+    if mistake is :unknown_field and parts.any(((part, _)) => part is :quote) {
+      // The JSON library's column is that of the last \" in such a field's name, if it has one.
+      expect given.cut_text("column").0 == expected.cut_text("column").0
+    } else {
+      expect given == expected
+    }
+  })
+}
+
+test "an unknown field with a quote in its name has one path, however it's spelled" with scenarios {
+  with_tool(() => {
+    (field, column) = each((`aa\u0022`, 1), (`aa\"`, 5))
+    expect refusal_of("\{\"workers\":\{\"Bo\":\{\n\"{field}\":1}}}")
+      .contains(`"workers.Bo.aa\x5c\x22": line 2: the name at column ` + "{column} isn't")
   })
 }
 
