@@ -100,7 +100,7 @@ pub fn correct(case: Case) -> Correction fails LateDate | AlikeWorkers | Refusal
     }
   }
 
-  // Rule 15, for what's returned.
+  // Rule 7, for what's returned.
   claim if succeeds {
     every i, entry in case.workers.entry_list() {
       every j, shift in entry.value.shifts {
@@ -112,7 +112,7 @@ pub fn correct(case: Case) -> Correction fails LateDate | AlikeWorkers | Refusal
   claim if succeeds { result.totals_its_workers() }
   claim if succeeds { add_up_to(result.owed, result.owed_already, result.shares) }
 
-  // Rules 1 and 7, for what's returned.
+  // Rule 1, for what's returned.
   claim if succeeds {
     every worker in result.workers {
       every shift in worker.shifts {
@@ -223,7 +223,7 @@ pub fn correct(case: Case) -> Correction fails LateDate | AlikeWorkers | Refusal
 // The same as `correct`, with the `periods` of the case and of each worker filled in.
 pub fn correct_by_period(case: Case, length: PeriodLength) -> Correction
     fails LateDate | AlikeWorkers | Refusal {
-  // Rule 11.
+  // Rule 10: asking for periods changes nothing else.
   claim if succeeds { result.only_adds_periods_to(correct(case)) }
   claim if correct(case) returns _ { succeeds }
 
@@ -316,7 +316,7 @@ pub fn Case.site(self) -> Site {
   Site { schedule, areas: surveyed(@areas, @days_in_a_survey()) }
 }
 
-// Rules 1 and 7: a stay isn't judged by a reading of later machinery, nor by other machinery at all
+// Rule 1: a stay isn't judged by a reading of later machinery, nor by other machinery at all
 // if its own was ever measured.
 pub spec fn Case.keeps_to_the_machinery(self, stay: Stay, day: Date) -> Bool {
   @areas.get(stay.area) is some(area)
@@ -330,7 +330,7 @@ pub spec fn Case.keeps_to_the_machinery(self, stay: Stay, day: Date) -> Bool {
 }
 
 // A stay has the day's reading, or the loudest of that one's survey. Surveys don't come into its
-// recorded reading, nor into either if they last a day (rule 13).
+// recorded reading, nor into either if they last a day.
 pub spec fn Case.gives_the_readings_of(self, stay: Stay, day: Date) -> Bool {
   @areas.get(stay.area) is some(area)
     and @site().areas.get(stay.area) is some(place)
@@ -343,7 +343,7 @@ pub spec fn Case.gives_the_readings_of(self, stay: Stay, day: Date) -> Bool {
     }
 }
 
-// Rule 14: a worker and a date, with a name that's alike, pick out just one shift in all the
+// Rule 5: a worker and a date, with a name that's alike, pick out just one shift in all the
 // result.
 pub spec fn has_no_shift_twice(workers: [WorkerCorrection]) -> Bool {
   every a, one in workers {
@@ -427,7 +427,7 @@ spec fn lists_all_of(listed: [NewReading], name: Str, area: Area) -> Bool {
 pub spec fn NewReading.is_true_of(self, areas: Map<Text, SurveyedArea>) -> Bool {
   areas.get(@area) is some(place)
     and place.is_reach_of(@reach, @reading)
-    and if place.days == 1 { @reach == place.area.reach(@reading) }  // Rule 13.
+    and if place.days == 1 { @reach == place.area.reach(@reading) }
 }
 
 fn readings_before_records(areas: Map<Text, Area>) -> List<ReadingBeforeRecord> {
@@ -593,7 +593,7 @@ pub proof fn a_shift_gets_the_terms_of_its_day(
   }
 }
 
-// Rule 12: no shift gets a lower dose, or less pay or rest, with `survey_days` than without it.
+// Rule 11: no shift gets a lower dose, or less pay or rest, with `survey_days` than without it.
 pub proof fn surveys_never_lower_a_shift(case: Case, at: Position) {
   require case.shift_at(at) is not none
 
@@ -613,7 +613,7 @@ pub proof fn surveys_never_lower_a_shift(case: Case, at: Position) {
   }
 }
 
-// Rule 13: a `survey_days` of 1 is the same as none.
+// A `survey_days` of 1 is the same as none.
 pub proof fn one_day_surveys_change_no_answer(case: Case) {
   claim if correct(Case { ..case, survey_days: none }) returns plain
       and correct(Case { ..case, survey_days: 1 }) returns one_day {

@@ -56,7 +56,7 @@ pub data NoTime {}
 pub fn Site.correct_shift(self, shift: Shift) -> ShiftCorrection fails MissingLevel | NoTime {
   claim succeeds == @can_correct(shift)
   claim if succeeds { result.corrects(shift, self) }
-  claim if succeeds and shift.has_no_time() { result.owed == Owed {} }  // Rule 15.
+  claim if succeeds and shift.has_no_time() { result.owed == Owed {} }  // Rule 7.
 
   stays = @stays(shift)
   terms = @schedule.on(shift.date)
@@ -352,7 +352,7 @@ pub spec fn ShiftCorrection.is_no_worse_than(self, other: ShiftCorrection) -> Bo
     and other.recorded_dose == @recorded_dose
 }
 
-// Rule 12, for two sites that differ only in how long a survey lasts.
+// Rule 11, for two sites that differ only in how long a survey lasts.
 pub proof fn grouping_never_lowers_a_shift(
   ungrouped: Site,
   grouped: Site,

@@ -107,7 +107,7 @@ pub fn Area.recorded_on(self, day: Date) -> Reading? {
   // Rule 1: it doesn't reach back past a machine change.
   claim if result is some(reading) { @is_unchanged(day, reading.date) }
 
-  // Rule 7: if the day's machinery was ever recorded, no other machinery stands in for it.
+  // Rule 1 too: if the day's machinery was ever recorded, no other machinery stands in for it.
   claim if @recorded.any(other => @is_of_machinery(other, day)) {
     result is some(reading) and @is_of_machinery(reading, day)
   }
@@ -129,7 +129,7 @@ pub fn Area.reading_on(self, day: Date) -> Reading? {
     every change in @machine_changes { not (day < change and change <= reading.date) }
   }
 
-  // Rule 7: if the day's machinery was ever measured, no other machinery stands in for it.
+  // Rule 1 too: if the day's machinery was ever measured, no other machinery stands in for it.
   spec taken = @new + @recorded
   claim if taken.any(other => @is_of_machinery(other, day)) {
     result is some(reading) and @is_of_machinery(reading, day)
@@ -293,12 +293,12 @@ pub fn SurveyedArea.reading_on(self, day: Date) -> Reading? {
     @stands_in(used, reading)
   }
 
-  // Rules 1, 7 and 12: it's of the same machinery as the reading that it replaces, and no quieter.
+  // Rules 1 and 11: it's of the same machinery as the reading that it replaces, and no quieter.
   claim if result is some(used) and @area.reading_on(day) is some(reading) {
     @area.is_of_machinery(used, reading.date) and reading.level <= used.level
   }
 
-  // Rule 13.
+  // Surveys of one day replace nothing.
   claim if @days == 1 { result == @area.reading_on(day) }
 
   reading = try @area.reading_on(day)
@@ -327,7 +327,7 @@ pub fn SurveyedArea.reach(self, new_reading: Reading) -> Reach {
   require @area.new.has(new_reading)
 
   claim @is_reach_of(result, new_reading)
-  claim if @days == 1 { result == @area.reach(new_reading) }  // Rule 13.
+  claim if @days == 1 { result == @area.reach(new_reading) }
   claim never panics
 
   survey = @survey_on(new_reading.date) else panic("each new reading is in a survey")
@@ -367,7 +367,7 @@ fn Area.surveys(self, days: SurveyDays) -> List<Survey> {
   surveys
 }
 
-// A reading of other machinery repeats nothing. If it did, the loudest would break rule 1 or 7.
+// A reading of other machinery repeats nothing. If it did, the loudest would break rule 1.
 fn Area.repeats(self, reading: Reading, first: Reading, days: SurveyDays) -> Bool {
   claim if first.date <= reading.date { result == @is_repeat(reading, first, days) }
 
