@@ -63,28 +63,31 @@ test "an area with no record at all is responsible for all of its dose" with sce
   })
 }
 
-// Runs the example with one mistake in it.
-fn expect_refusal(right: Str, wrong: Str, message: Str) {
-  run = run_command("", input: example.replace(right, wrong))
+// Returns the message for a case that has to be refused.
+fn refusal_of(input: Str) -> Text {
+  run = run_command("", input: input)
   expect (run.exit_code, run.stdout[..]) == (1, "")
-  expect run.stderr.contains(message)
+  run.stderr
 }
 
 test "a case with a mistake is refused, and nothing is printed" with scenarios {
   with_tool(() => {
-    expect_refusal(`"level": 88`, `"level": 188`, "must be 0 to 160")
-    expect_refusal(`"level": 88`, `"level": 88.04`, "digits after the point")
-    expect_refusal(`89.5 }`, `89.5 }, { "date": "2026-11-17", "level": 87 }`, "on the same date")
-    expect_refusal(`"threshold"`, `"treshold"`, "treshold isn't allowed here")
-    expect_refusal(`"allowance": 12.00`, `"allowance": 4`, "never fall in allowance")
-    expect_refusal(`"Bo"`, `"Ann"`, "appears twice")
-    expect_refusal(`"press": 240`, `"weld": 240`, "appears twice")
-    expect_refusal(`"press": 240`, `"press": 1201`, "more than 24 hours")
-    expect_refusal(`"press": 240`, `"roof": 240`, `there's no area called "roof"`)
-    expect_refusal(`"paid": 3.00, `, "", "is needed")
-    expect_refusal(`"paid": 3.00`, `"paid": -3`, "must be 0 to")
-    expect_refusal("2026-03-09", "2026-03-10", "Ann's shift on 2026-03-10: it's listed twice")
-    expect_refusal("2023-05-03", "2025-09-01", `no reading of "pack" applies that far back`)
+    (right, wrong, message) = each(
+      (`"level": 88`, `"level": 188`, "must be 0 to 160"),
+      (`"level": 88`, `"level": 88.04`, "digits after the point"),
+      (`89.5 }`, `89.5 }, { "date": "2026-11-17", "level": 87 }`, "on the same date"),
+      (`"threshold"`, `"treshold"`, "treshold isn't allowed here"),
+      (`"allowance": 12.00`, `"allowance": 4`, "never fall in allowance"),
+      (`"Bo"`, `"Ann"`, "appears twice"),
+      (`"press": 240`, `"weld": 240`, "appears twice"),
+      (`"press": 240`, `"press": 1201`, "more than 24 hours"),
+      (`"press": 240`, `"roof": 240`, `there's no area called "roof"`),
+      (`"paid": 3.00, `, "", "is needed"),
+      (`"paid": 3.00`, `"paid": -3`, "must be 0 to"),
+      ("2026-03-09", "2026-03-10", "Ann's shift on 2026-03-10: it's listed twice"),
+      ("2023-05-03", "2025-09-01", `no reading of "pack" applies that far back`),
+    )
+    expect refusal_of(example.replace(right, wrong)).contains(message)
   })
 }
 
@@ -97,7 +100,7 @@ test "a refusal says whose entry is wrong, even in JSON that's all on one line" 
       (`"Bo"`, `"Ann"`, "workers.Ann"),
     )
     input = example.replace(right, wrong).replace("\n", each("\n", " "))
-    expect run_command("", input: input).stderr.contains(place)
+    expect refusal_of(input).contains(place)
   })
 }
 
@@ -130,24 +133,22 @@ test "a date on as_of itself is fine, and the answer is the same as without it" 
 
 test "a new reading after as_of refuses the case" with scenarios {
   with_tool(() => {
-    run = run_command("", input: example_as_of("2026-11-16"))
-    expect (run.exit_code, run.stdout[..]) == (1, "")
-    expect run.stderr.contains("weld") or run.stderr.contains("pack")
-    expect run.stderr.contains("2026-11-17") and run.stderr.contains("2026-11-16")
+    refusal = refusal_of(example_as_of("2026-11-16"))
+    expect refusal.contains("weld") or refusal.contains("pack")
+    expect refusal.contains("2026-11-17") and refusal.contains("2026-11-16")
   })
 }
 
-test "so does a mistyped date on a machine change, a record or a shift" with scenarios {
+test "a machine change, a record or a shift after as_of refuses the case" with scenarios {
   with_tool(() => {
     (right, wrong, name, late) = each(
       (`["2026-03-10"]`, `["2062-03-10"]`, "press", "2062-03-10"),
       (weld_record, `{ "date": "2032-05-02", "level": 85 }`, "weld", "2032-05-02"),
       (`03-11", "minutes": { "weld"`, `11-18", "minutes": { "weld"`, "Bo", "2026-11-18"),
     )
-    run = run_command("", input: example_as_of("2026-11-17").replace(right, wrong))
-    expect (run.exit_code, run.stdout[..]) == (1, "")
-    expect run.stderr.contains(name)
-    expect run.stderr.contains(late) and run.stderr.contains("2026-11-17")
+    refusal = refusal_of(example_as_of("2026-11-17").replace(right, wrong))
+    expect refusal.contains(name)
+    expect refusal.contains(late) and refusal.contains("2026-11-17")
   })
 }
 
@@ -163,9 +164,7 @@ test "a threshold above the criterion level is refused, as when they're swapped"
     input = example
       .replace(`"criterion_level": 85`, "\"criterion_level\": {criterion}")
       .replace(`"threshold": 75`, "\"threshold\": {threshold}")
-    run = run_command("", input: input)
-    expect (run.exit_code, run.stdout[..]) == (1, "")
-    expect run.stderr.contains("threshold")
+    expect refusal_of(input).contains("threshold")
   })
 }
 
@@ -204,9 +203,7 @@ test "an area with 0 minutes needs no level, brings no warning and isn't listed"
 test "an area with 0 minutes must still be one of the case's" with scenarios {
   with_tool(() => {
     input = example_with_mill(`{ "press": 480, "pack": 0, "mill": 0, "yard": 0 }`)
-    run = run_command("", input: input)
-    expect (run.exit_code, run.stdout[..]) == (1, "")
-    expect run.stderr.contains(`there's no area called "yard"`)
+    expect refusal_of(input).contains(`there's no area called "yard"`)
   })
 }
 
@@ -280,9 +277,8 @@ test "a revision with a mistake is refused" with scenarios {
       (rise.replace("14.00", "5.99"), "never fall in allowance"),
       (rise.replace(higher_bands, "[]"), "must begin with a band from a dose of 0"),
     )
-    run = run_command("", input: revised(example, [revisions]))
-    expect (run.exit_code, run.stdout[..]) == (1, "")
-    expect run.stderr.contains("agreement.revisions") and run.stderr.contains(message)
+    refusal = refusal_of(revised(example, [revisions]))
+    expect refusal.contains("agreement.revisions") and refusal.contains(message)
   })
 }
 
@@ -298,10 +294,9 @@ test "a revision after every shift changes nothing, and nor does an empty list" 
 test "a revision after as_of refuses the case" with scenarios {
   with_tool(() => {
     input = revised(example_as_of("2026-11-17"), [rise.replace("2026-03-11", "2062-03-11")])
-    run = run_command("", input: input)
-    expect (run.exit_code, run.stdout[..]) == (1, "")
-    expect run.stderr.contains("revision")
-    expect run.stderr.contains("2062-03-11") and run.stderr.contains("2026-11-17")
+    refusal = refusal_of(input)
+    expect refusal.contains("revision")
+    expect refusal.contains("2062-03-11") and refusal.contains("2026-11-17")
   })
 }
 
@@ -310,24 +305,38 @@ fn example_with_workers(workers: Str) -> Text {
   start + `"workers": {` + workers + "}}"
 }
 
-fn weld_shifts(shifts: [(Str, Int, Int)]) -> Text {
-  written = shifts.map(((date, paid, rest)) => {
-    "\{ \"date\": \"{date}\", \"minutes\": \{ \"weld\": 480 },"
-      + " \"paid\": {paid}, \"rest_credited\": {rest} }"
-  })
+// One shift, as it's written in a case. Unless it says otherwise, it's a full one in weld.
+fn shift_json(
+  date: Str,
+  minutes: Str = `{ "weld": 480 }`,
+  name: Str? = none,
+  paid: Int = 0,
+  rest_credited: Int = 0,
+) -> Text {
+  named: Text = if name is some(given) { " \"name\": \"{given}\"," } else { "" }
+  "\{ \"date\": \"{date}\",{named} \"minutes\": {minutes},"
+    + " \"paid\": {paid}, \"rest_credited\": {rest_credited} }"
+}
 
-  `"shifts": [` + written.join(", ") + "]"
+fn shifts_field(shifts: [Text]) -> Text { `"shifts": [` + shifts.join(", ") + "]" }
+
+// The example with Cy as its only worker.
+fn cy_working(shifts: [Text]) -> Text {
+  example_with_workers(`"Cy": { ` + shifts_field(shifts) + " }")
 }
 
 // Cy and Di weld on both sides of a rise at the new year.
 fn welders() -> Text {
-  cy = weld_shifts([
-    ("2026-02-02", 14, 20),
-    ("2025-12-31", 5, 20),
-    ("2026-01-01", 5, 20),
-    ("2025-06-02", 12, 60),
+  cy = shifts_field([
+    shift_json("2026-02-02", paid: 14, rest_credited: 20),
+    shift_json("2025-12-31", paid: 5, rest_credited: 20),
+    shift_json("2026-01-01", paid: 5, rest_credited: 20),
+    shift_json("2025-06-02", paid: 12, rest_credited: 60),
   ])
-  di = weld_shifts([("2026-01-31", 0, 0), ("2025-11-03", 5, 20)])
+  di = shifts_field([
+    shift_json("2026-01-31"),
+    shift_json("2025-11-03", paid: 5, rest_credited: 20),
+  ])
   workers = `"Cy": { "rest_banked": 400, ` + cy + ` }, "Di": { ` + di + " }"
   revised(example_with_workers(workers), [rise.replace("2026-03-11", "2026-01-01")])
 }
@@ -393,8 +402,8 @@ test "--by works without revisions" with scenarios {
 
 test "with nothing owed, the periods' table has only its headings" with scenarios {
   with_tool(() => {
-    input =
-      example_with_workers(each("", `"Cy": { ` + weld_shifts([("2025-06-02", 12, 60)]) + " }"))
+    paid_in_full = shift_json("2025-06-02", paid: 12, rest_credited: 60)
+    input = each(example_with_workers(""), cy_working([paid_in_full]))
     expect run_command("--by year", input: input).stdout
       .contains("\nOwed by period\nWorker  Period  Back pay  Rest minutes  New rest days\n\nAreas")
     printed = run_command("--by year --json", input: input).stdout
@@ -427,8 +436,7 @@ fn with_weld_readings(input: Str, readings: [(Str, Str)]) -> Text {
 
 // Cy is the only worker, and welds on these days. Weld has these new readings as well as its own.
 fn cy_welding(days: [Str], readings: [(Str, Str)]) -> Text {
-  shifts = weld_shifts(days.map(day => (day, 0, 0)))
-  with_weld_readings(example_with_workers(`"Cy": { ` + shifts + " }"), readings)
+  with_weld_readings(cy_working(days.map(day => shift_json(day))), readings)
 }
 
 fn readings_used(correction: Correction) -> List<Text> {
@@ -540,12 +548,8 @@ test "with one new reading to an area, survey_days changes nothing" with scenari
 
 test "survey_days must be a whole number from 1 to 31" with scenarios {
   with_tool(() => {
-    run = run_command(
-      "",
-      input: with_survey_days(example, each("0", "32", "2.5", "-1", `"7"`, "true")),
-    )
-    expect (run.exit_code, run.stdout[..]) == (1, "")
-    expect run.stderr.contains("survey_days")
+    days = each("0", "32", "2.5", "-1", `"7"`, "true")
+    expect refusal_of(with_survey_days(example, days)).contains("survey_days")
   })
 }
 
@@ -599,13 +603,6 @@ test "a survey's loudest shows how far back its first reading would have reached
   })
 }
 
-// Returns the message for a case that has to be refused.
-fn refusal_of(input: Str) -> Text {
-  run = run_command("", input: input)
-  expect (run.exit_code, run.stdout[..]) == (1, "")
-  run.stderr
-}
-
 fn example_with_names(ann: Str, bo: Str) -> Text {
   example.replace(`"Bo"`, json.quote(bo)).replace(`"Ann"`, json.quote(ann))
 }
@@ -629,12 +626,7 @@ test "workers whose names differ in another way are both paid, as they're named"
 
 // Cy is the only worker, and welds on the "night" of 2026-04-01 and in one other shift.
 fn cy_on_night_and(name: Str, date: Str) -> Text {
-  shifts = [("night", "2026-04-01"), (name, date)].map(((called, day)) => {
-    "\{ \"date\": \"{day}\", \"name\": \"{called}\", \"minutes\": \{ \"weld\": 480 },"
-      + ` "paid": 0, "rest_credited": 0 }`
-  })
-
-  example_with_workers(`"Cy": { "shifts": [` + shifts.join(", ") + "] }")
+  cy_working([shift_json("2026-04-01", name: "night"), shift_json(date, name: name)])
 }
 
 test "a shift that's entered again under an alike or a blank name is refused" with scenarios {
@@ -776,13 +768,9 @@ test "a correction that was saved before it had the lists of slips still reads" 
   expect json.decode_strict<Correction>(saved) == correction
 }
 
-// Cy is the only worker, and has one shift with these minutes on 2026-04-01.
-fn cy_with_minutes(minutes: Str, paid: Int = 0) -> Text {
-  shifts = weld_shifts([("2026-04-01", paid, 0)]).replace(`{ "weld": 480 }`, minutes)
-  example_with_workers(`"Cy": { ` + shifts + " }")
+fn cy_off_work(paid: Int = 0) -> Text {
+  cy_working([shift_json("2026-04-01", each("\{}", `{ "weld": 0 }`), paid: paid)])
 }
-
-fn cy_off_work(paid: Int = 0) -> Text { cy_with_minutes(each("\{}", `{ "weld": 0 }`), paid) }
 
 fn with_first_band(input: Str, earnings: Str) -> Text {
   input.replace(`"allowance": 0 }`, earnings + " }")
@@ -815,7 +803,8 @@ test "a day off goes by the first band that's in force on its date" with scenari
 
 test "a minute's work earns the first band, even with no dose" with scenarios {
   with_tool(() => {
-    input = with_first_band(cy_with_minutes(`{ "weld": 1 }`), `"allowance": 2`)
+    one_minute = shift_json("2026-04-01", `{ "weld": 1 }`)
+    input = with_first_band(cy_working([one_minute]), `"allowance": 2`)
     expect correction_of(input.replace("89.5", each("89.5", "70"))).owed == Owed { pay: 2 }
   })
 }
@@ -834,7 +823,7 @@ test "a mistake under a worker's escaped name is placed as for the plain name" w
   })
 }
 
-test "so is a mistake under an area's escaped name" with scenarios {
+test "a mistake under an area's escaped name is placed as for the plain name" with scenarios {
   with_tool(() => {
     added = `"areas": { "Schwei\u00dfen": { "recorded": [], "machine_changes": [],`
       + ` "new": [{ "date": "2026-11-17", "level": 161 }] },`
