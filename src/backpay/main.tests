@@ -1,13 +1,12 @@
 // These tests run the real main on a simulated machine.
 import backpay/bands { Owed }
 import server/scenarios { CommandResult, run_command }
-
-const example: Str = embed "../../examples/factory.json"
-const example_report: Str = embed "../../test/factory.out"
-
-fn with_tool(scene: fn()) {
-  scenarios.run(main, autostart: false, files: [("factory.json", example)], scene)
+import ./tests/cases {
+  cy_welding, cy_working, example, example_as_of, example_report, example_with_workers,
+  higher_bands, revised, revision, rise, shift_json, shifts_field, weld_record, with_readings,
+  with_weld_readings,
 }
+import ./tests/runs { charges, correction_of, printed_json, refusal_of, report_of, with_tool }
 
 test "the example's report lists shifts only when asked" with scenarios {
   with_tool(() => {
@@ -35,16 +34,6 @@ test "the example's correction is printed as JSON" with scenarios {
   })
 }
 
-const weld_record = `{ "date": "2023-05-02", "level": 85 }`
-
-fn correction_of(input: Str) -> Correction {
-  json.decode_strict<Correction>(run_command("--json", input: input).stdout)
-}
-
-fn charges(correction: Correction) -> List<Text> {
-  correction.shares.map(share => "{share.area} {share.owed.pay} {share.owed.rest_minutes}")
-}
-
 test "an area that was found quieter than its later record isn't responsible" with scenarios {
   with_tool(() => {
     correction =
@@ -61,13 +50,6 @@ test "an area with no record at all is responsible for all of its dose" with sce
     expect charges(correction_of(example.replace(weld_record, "")))
       == ["weld 16.84 79", "press 16.16 81"]
   })
-}
-
-// Returns the message for a case that has to be refused.
-fn refusal_of(input: Str) -> Text {
-  run = run_command("", input: input)
-  expect (run.exit_code, run.stdout[..]) == (1, "")
-  run.stderr
 }
 
 test "a case with a mistake is refused, and nothing is printed" with scenarios {
@@ -117,10 +99,6 @@ test "damaged input is refused or corrected, and never panics" (position: u16, n
   if new_byte is some(byte) { input[index] = byte } else { input.truncate(index) }
   case = json.decode_strict<Case>(input) catch _ { return }
   _ = backpay.correct(case) catch _ { return }
-}
-
-fn example_as_of(day: Str) -> Text {
-  example.replace(`"agreement"`, "\"as_of\": \"{day}\", \"agreement\"")
 }
 
 test "a date on as_of itself is fine, and the answer is the same as without it" with scenarios {
@@ -207,19 +185,6 @@ test "an area with 0 minutes must still be one of the case's" with scenarios {
   })
 }
 
-const higher_bands = `[{ "name": "none", "from_dose": 0, "allowance": 0 },`
-  + ` { "name": "noisy", "from_dose": 100, "allowance": 6.00, "rest_minutes": 20 },`
-  + ` { "name": "severe", "from_dose": 200, "allowance": 14.00, "rest_minutes": 90 }]`
-
-const rise = `{ "from": "2026-03-11", "bands": ` + higher_bands + ` }`
-
-fn revised(input: Str, revisions: [Str]) -> Text {
-  input.replace(
-    `"rest_day_minutes"`,
-    "\"revisions\": [{revisions.join(", ")}], \"rest_day_minutes\"",
-  )
-}
-
 fn owed_to_each(correction: Correction) -> List<Text> {
   correction.workers.map(worker => {
     "{worker.name} {worker.owed.pay} {worker.owed.rest_minutes} {worker.new_rest_days}"
@@ -298,31 +263,6 @@ test "a revision after as_of refuses the case" with scenarios {
     expect refusal.contains("revision")
     expect refusal.contains("2062-03-11") and refusal.contains("2026-11-17")
   })
-}
-
-fn example_with_workers(workers: Str) -> Text {
-  (start, _) = example.cut_text(`"workers"`)
-  start + `"workers": {` + workers + "}}"
-}
-
-// One shift, as it's written in a case. Unless it says otherwise, it's a full one in weld.
-fn shift_json(
-  date: Str,
-  minutes: Str = `{ "weld": 480 }`,
-  name: Str? = none,
-  paid: Int = 0,
-  rest_credited: Int = 0,
-) -> Text {
-  named: Text = if name is some(given) { " \"name\": \"{given}\"," } else { "" }
-  "\{ \"date\": \"{date}\",{named} \"minutes\": {minutes},"
-    + " \"paid\": {paid}, \"rest_credited\": {rest_credited} }"
-}
-
-fn shifts_field(shifts: [Text]) -> Text { `"shifts": [` + shifts.join(", ") + "]" }
-
-// The example with Cy as its only worker.
-fn cy_working(shifts: [Text]) -> Text {
-  example_with_workers(`"Cy": { ` + shifts_field(shifts) + " }")
 }
 
 // Cy and Di weld on both sides of a rise at the new year.
@@ -422,21 +362,6 @@ test "any other period is a wrong option" with scenarios {
 
 fn with_survey_days(input: Str, days: Str) -> Text {
   input.replace(`"agreement"`, "\"survey_days\": {days}, \"agreement\"")
-}
-
-// Lists more readings straight after the one that ends with `last`.
-fn with_readings(input: Str, last: Str, readings: [(Str, Str)]) -> Text {
-  written = readings.map(((date, level)) => ", \{ \"date\": \"{date}\", \"level\": {level} }")
-  input.replace(last, last + written.join(""))
-}
-
-fn with_weld_readings(input: Str, readings: [(Str, Str)]) -> Text {
-  with_readings(input, "89.5 }", readings)
-}
-
-// Cy is the only worker, and welds on these days. Weld has these new readings as well as its own.
-fn cy_welding(days: [Str], readings: [(Str, Str)]) -> Text {
-  with_weld_readings(cy_working(days.map(day => shift_json(day))), readings)
 }
 
 fn readings_used(correction: Correction) -> List<Text> {
@@ -648,22 +573,6 @@ test "a shift with another name or on another day is paid too, as it's named" wi
 const bands_without_rest = `[{ "name": "none", "from_dose": 0, "allowance": 0 },`
   + ` { "name": "noisy", "from_dose": 100, "allowance": 6 },`
   + ` { "name": "severe", "from_dose": 200, "allowance": 13 }]`
-
-fn revision(from: Str, field: Str, value: Str) -> Text {
-  "\{ \"from\": \"{from}\", \"{field}\": {value} }"
-}
-
-// One field of the correction, as it's printed.
-fn printed_json(input: Str, field: Str) -> Text {
-  json.parse(run_command("--json", input: input).stdout).at(field).json()
-}
-
-// Returns the report for a case that has to be accepted.
-fn report_of(input: Str, options: Str = "") -> Text {
-  run = run_command(options, input: input)
-  expect (run.exit_code, run.stderr[..]) == (0, "")
-  run.stdout
-}
 
 const rest_warning = "\nWarning: revisions that end all rest\nFrom\n2026-01-01\n"
 
