@@ -1,8 +1,20 @@
 // What the command prints for the example, and how it exits. The tests of each other subject have a
 // file in tests/, where cases.tests and runs.tests hold the helpers that they share.
 import server/scenarios { CommandResult, run_command }
-import ./tests/cases { example, example_report }
-import ./tests/runs { with_tool }
+import ./tests/cases { example, example_report, example_with_workers, with_areas }
+import ./tests/runs { report_of, with_tool }
+
+const empty_report = """
+  New readings
+  Area  Measured  dB  Reaches back
+
+  Owed
+  Worker  Back pay  Rest minutes  New rest days
+  Total       0.00             0              0
+
+  Areas responsible
+  Area  Back pay  Rest minutes
+  """
 
 test "the example's report lists shifts only when asked" with scenarios {
   with_tool(() => {
@@ -27,5 +39,17 @@ test "a file that can't be read exits with 2" with scenarios {
   with_tool(() => {
     expect run_command("x")
       == CommandResult { exit_code: 2, stderr: "backpay: \"x\": no such file or folder\n" }
+  })
+}
+
+test "--shifts adds nothing to --json" with scenarios {
+  with_tool(() => {
+    expect report_of(example, "--shifts --json") == report_of(example, "--json")
+  })
+}
+
+test "a case with no areas and no workers has a report of empty tables" with scenarios {
+  with_tool(() => {
+    expect report_of(with_areas(example_with_workers(""), "")) == empty_report + "\n"
   })
 }

@@ -1,7 +1,7 @@
 // Dates that are on or after a case's `as_of`.
 import server/scenarios { run_command }
 import ./cases { example, example_as_of, revised, rise, weld_record }
-import ./runs { correction_of, refusal_of, with_tool }
+import ./runs { correction_of, refusal_of, report_of, with_tool }
 
 test "a date on as_of itself is fine, and the answer is the same as without it" with scenarios {
   with_tool(() => {
@@ -44,5 +44,13 @@ test "a revision after as_of refuses the case" with scenarios {
     refusal = refusal_of(input)
     expect refusal.contains("revision")
     expect refusal.contains("2062-03-11") and refusal.contains("2026-11-17")
+  })
+}
+
+test "an as_of of null is the same as none" with scenarios {
+  with_tool(() => {
+    options = each("", "--shifts", "--json")
+    input = example.replace(`"agreement"`, `"as_of": null, "agreement"`)
+    expect report_of(input, options) == report_of(example, options)
   })
 }

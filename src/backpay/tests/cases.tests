@@ -15,6 +15,13 @@ pub fn example_with_workers(workers: Str) -> Text {
   start + `"workers": {` + workers + "}}"
 }
 
+// Replaces all of a case's areas.
+pub fn with_areas(input: Str, areas: Str) -> Text {
+  (start, _) = input.cut_text(`"areas"`)
+  (_, workers) = input.cut_text(`"workers"`)
+  start + `"areas": {` + areas + `}, "workers"` + (workers else panic("every case has workers"))
+}
+
 // One shift, as it's written in a case. Unless it says otherwise, it's a full one in weld.
 pub fn shift_json(
   date: Str,

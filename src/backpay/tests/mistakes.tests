@@ -65,3 +65,30 @@ test "the threshold may be the criterion level" with scenarios {
       == [("press", 18.27), ("weld", 12.73)]
   })
 }
+
+test "a late date is reported first, then alike workers, then a repeated shift" with scenarios {
+  with_tool(() => {
+    in_roof = example.replace(`03-09", "minutes": { "press"`, `03-09", "minutes": { "roof"`)
+    repeated = in_roof.replace(`03-11", "minutes": { "press"`, `03-10", "minutes": { "press"`)
+    alike = repeated.replace(`"Bo"`, `"ANN"`)
+    late = alike.replace(`"agreement"`, `"as_of": "2026-11-16", "agreement"`)
+    expect refusal_of(late).contains(`the new reading of "weld" on 2026-11-17`)
+    expect refusal_of(alike).contains(`the workers "Ann" and "ANN"`)
+    expect refusal_of(repeated).contains("Ann's shift on 2026-03-10: it's listed twice")
+    expect refusal_of(in_roof).contains(`Ann's shift on 2026-03-09: there's no area called "roof"`)
+  })
+}
+
+test "null is refused for the optional fields that don't accept it" with scenarios {
+  with_tool(() => {
+    (right, wrong, path) = each(
+      (`"threshold": 75`, `"threshold": null`, "agreement.formula.threshold"),
+      (`"rest_day_minutes"`, `"revisions": null, "rest_day_minutes"`, "agreement.revisions"),
+      (`"rest_minutes": 20`, `"rest_minutes": null`, "agreement.bands[1].rest_minutes"),
+      (`"rest_banked": 400`, `"rest_banked": null`, "workers.Ann.rest_banked"),
+      (`"paid": 3.00`, `"name": null, "paid": 3.00`, "workers.Bo.shifts[2].name"),
+    )
+    refusal = refusal_of(example.replace(right, wrong))
+    expect refusal.contains(path) and refusal.contains("is null")
+  })
+}

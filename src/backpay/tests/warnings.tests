@@ -3,8 +3,19 @@ import backpay { Case, Correction }
 import json
 import backpay/bands { Owed }
 import server/scenarios
-import ./cases { cy_welding, example, example_as_of, revised, revision, weld_record, with_readings }
+import ./cases {
+  cy_welding, cy_working, example, example_as_of, revised, revision, shift_json, weld_record,
+  with_readings,
+}
 import ./runs { correction_of, printed_json, report_of, with_tool }
+
+const outdated_warning = """
+  Warning: readings used after the machinery had changed
+  Area   Measured      dB  Used for shifts
+  pack   2026-11-17  82.0  2026-12-02 to 2026-12-02
+  press  2026-11-16  88.0  2026-12-02 to 2026-12-02
+  weld   2026-11-17  89.5  2026-12-02 to 2026-12-02
+  """
 
 const bands_without_rest = `[{ "name": "none", "from_dose": 0, "allowance": 0 },`
   + ` { "name": "noisy", "from_dose": 100, "allowance": 6 },`
@@ -23,6 +34,19 @@ const mistyped_row = "weld  2016-11-17  89.5  2023-05-02\n"
 
 fn cy_with_weld_records(records: [(Str, Str)]) -> Text {
   with_readings(cy_welding(["2026-11-18", "2026-11-20", "2026-12-01"], []), weld_record, records)
+}
+
+test "readings that were used after a machine change are listed by area name" with scenarios {
+  with_tool(() => {
+    shift = shift_json("2026-12-02", `{ "weld": 160, "press": 160, "pack": 160 }`)
+    input = cy_working([shift])
+      .replace(`"machine_changes": ["`, `"machine_changes": ["2026-12-01", "`)
+      .replace(`"machine_changes": []`, `"machine_changes": ["2026-12-01"]`)
+    correction = correction_of(input)
+    expect correction.workers[0].shifts[0].dose == 177.61
+    expect correction.owed == Owed { pay: 5, rest_minutes: 20 }
+    expect report_of(input).ends_with(outdated_warning + "\n")
+  })
 }
 
 test "revised bands that earn no rest bring a warning" with scenarios {
