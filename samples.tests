@@ -3,8 +3,9 @@ import time { Date }
 import ./bands { Allowance, Band, Bands, Money, Owed }
 import ./dose { Formula, Minutes }
 import ./shares { Share }
-import ./shifts { Shift }
-import ./surveys { Area, Level, Reading, Readings }
+import ./shifts { Shift, Site }
+import ./surveys { Area, Level, Reading, Readings, surveyed }
+import ./terms { Schedule }
 
 // A day in March 2026.
 pub fn march(day: Int) -> Date { Date.of(2026, 3, day) else panic("March has no day {day}") }
@@ -38,6 +39,11 @@ pub fn factory() -> Map<Text, Area> {
     ("store", area([reading(1, 85)], [], [])),
     ("paint", area([], [reading(20, 85)], [10])),
   ])
+}
+
+// These areas, under `three_db` and `three_bands`.
+pub fn site_of(areas: Map<Text, Area>) -> Site {
+  Site { schedule: Schedule.new(three_db, three_bands), areas: surveyed(areas) }
 }
 
 pub fn shift(

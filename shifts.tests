@@ -1,11 +1,7 @@
-import ./samples { area, factory, reading, share, shift, three_bands, three_db }
-import ./surveys { Area, surveyed }
+import ./samples { area, factory, reading, share, shift, site_of }
+import ./surveys { Area }
 
-fn correct(worked: Shift) -> ShiftCorrection {
-  Site { schedule: Schedule.new(three_db, three_bands), areas: surveyed(factory()) }.correct_shift(
-    worked
-  )
-}
+fn correct(worked: Shift) -> ShiftCorrection { site_of(factory()).correct_shift(worked) }
 
 test "a shift's dose combines its areas at their corrected levels" {
   corrected = correct(shift(10, [("press", 240), ("store", 240)], paid: 1.25, rest_credited: 5))
@@ -28,7 +24,7 @@ test "a shift that turns out quieter keeps what it was given" {
   expect corrected.owed == Owed {}
 }
 
-test "a shift with no time in any area earns the lowest band" {
+test "a shift with no time is accepted in the first band, if that earns nothing" {
   expect correct(shift(10, [])).band.name == "none"
 }
 
@@ -69,7 +65,7 @@ test "an area with no recorded level added all of its dose" {
 
 test "an area that was found quieter than its first record isn't responsible, even before it" {
   areas: Map<Text, Area> = Map.of_pairs([("saw", area([reading(10, 95)], [reading(20, 85)], []))])
-  site = Site { schedule: Schedule.new(three_db, three_bands), areas: surveyed(areas) }
+  site = site_of(areas)
   expect site.correct_shift(shift(9, [("saw", 480)])).shares.is_empty()
   expect site.correct_shift(shift(10, [("saw", 480)])).shares.is_empty()
 }
@@ -79,7 +75,6 @@ test "a rise of under 0.01% that tips a shift into a band is responsible for it"
     ("store", area([reading(1, 85)], [], [])),
     ("gate", area([reading(1, 84.9)], [reading(20, 85)], [])),
   ])
-  site = Site { schedule: Schedule.new(three_db, three_bands), areas: surveyed(areas) }
-  expect site.correct_shift(shift(10, [("store", 479), ("gate", 1)])).shares
+  expect site_of(areas).correct_shift(shift(10, [("store", 479), ("gate", 1)])).shares
     == [share("gate", 5, 20)]
 }

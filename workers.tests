@@ -1,11 +1,8 @@
-import ./samples { factory, march, share, shift, three_bands, three_db }
-import ./surveys { surveyed }
-import ./terms { Schedule }
+import ./samples { factory, march, share, shift, site_of }
 
 // Two hours of rest make a day here.
 fn correct(shifts: List<Shift>, rest_banked: Size = 0) -> WorkerCorrection {
-  site = Site { schedule: Schedule.new(three_db, three_bands), areas: surveyed(factory()) }
-  correct_worker(site, 120, "Ann", Worker { shifts, rest_banked })
+  correct_worker(site_of(factory()), 120, "Ann", Worker { shifts, rest_banked })
 }
 
 test "an overpaid shift isn't set against an underpaid one" {
