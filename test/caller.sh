@@ -11,6 +11,33 @@ stet new payroll tool empty
 cd payroll
 stet add "$library" factory/backpay
 cp "$library/examples/factory.json" src/
+
+# Callers import these types from these modules, so that has to work wherever they're declared.
+cat > src/parts.stet <<'END'
+import factory/backpay { Correction, NewReading, OutdatedReading, ReadingBeforeRecord }
+import factory/backpay/periods { Period, PeriodTotal }
+import factory/backpay/surveys { Area, Level, Reach, Reading, Readings, SurveyDays }
+import factory/backpay/workers { RestDayMinutes }
+import time { Date }
+
+pub const week: SurveyDays = 7
+pub const rest_day: RestDayMinutes = 480
+
+pub fn measured_once(date: Date) -> Area {
+  new: Readings = [Reading { date, level: Level.units(880) }]
+  Area { recorded: [], new, machine_changes: [] }
+}
+
+pub fn describe(correction: Correction) -> Text {
+  NewReading { area, reach, .. } = correction.new_readings[1]
+  outdated: OutdatedReading = correction.outdated_readings[0]
+  early: List<ReadingBeforeRecord> = correction.readings_before_records
+  totals: List<PeriodTotal> = correction.periods else []
+  "{area} {reach == Reach.unlimited} {outdated.reading.level} {early.size}"
+    + " {totals[0].period == Period { year: 2026 }}"
+}
+END
+
 cat > src/main.stet <<'END'
 import factory/backpay { Case, correct, correct_by_period }
 import factory/backpay/dates { LateDate }
@@ -19,6 +46,7 @@ import factory/backpay/terms { Revision }
 import factory/backpay/workers { Refusal }
 import json
 import time { Date }
+import ./parts
 
 const example: Str = embed "factory.json"
 
@@ -41,8 +69,17 @@ fn print_slips() {
   Console.print("{correction.revisions_ending_rest} {areas.join(" ")}")
 }
 
+fn print_parts() {
+  var case = json.decode_strict<Case>(example)
+  case.survey_days = parts.week
+  case.agreement.rest_day_minutes = parts.rest_day
+  case.areas["mill"] = parts.measured_once(case.workers["Ann"].shifts[0].date)
+  Console.print(parts.describe(correct_by_period(case, :year)))
+}
+
 fn main() {
   print_slips()
+  print_parts()
   var case = json.decode_strict<Case>(example)
   owed = correct(case).owed.pay
   years = (correct_by_period(case, :year).periods else []).map(total => total.period)
@@ -54,6 +91,7 @@ END
 expected='ANN
 no time
 [2026-03-09] weld
+weld true 85.0 0 true
 33.00 in [2026], late 2026-11-17'
 printed=$(stet run)
 [ "$printed" = "$expected" ] || { echo "expected $expected, but got: $printed"; exit 1; }
