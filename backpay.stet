@@ -11,12 +11,16 @@ import ./names { AlikeWorkers, alike_workers, are_alike, none_are_alike }
 import ./periods {
   Figure, PeriodLength, PeriodTotal, figures_add_up, is_total_by_period, total_by_period,
 }
+import ./reading_lists {
+  are_new_readings_of, are_readings_before_records, new_readings, outdated_readings,
+  readings_before_records,
+}
 import ./shares { Share, add_up_to, is_total_by_area, total_by_area }
 import ./shifts {
   Move, Shift, Site, Stay, a_louder_shift_has_no_less_dose, grouping_never_lowers_a_shift,
   only_its_days_terms_matter,
 }
-import ./surveys { Area, Reach, Reading, SurveyDays, SurveyedArea, first_after, surveyed }
+import ./surveys { Area, SurveyDays, surveyed }
 import ./terms {
   Revisions, Schedule, are_ends_of_rest, bands_on, formula_on, rest_only_stops_on,
   revisions_ending_rest,
@@ -47,15 +51,10 @@ pub data Case is Json {
 
 pub fn Case.days_in_a_survey(self) -> SurveyDays { @survey_days else 1 }
 
-pub data NewReading { area: Text, reading: Reading, reach: Reach }
-
-// A reading that was used after its machinery had changed, for want of a later one. The shifts from
-// the first to the last may have been louder or quieter than it says.
-pub data OutdatedReading { area: Text, reading: Reading, first_shift: Date, last_shift: Date }
-
-// A new reading that's older than a record of its area, as when its year is mistyped. `record` is
-// the first of those, and may have been used in its place.
-pub data ReadingBeforeRecord { area: Text, reading: Reading, record: Reading }
+// What a correction lists about the readings.
+pub type NewReading = reading_lists.NewReading
+pub type OutdatedReading = reading_lists.OutdatedReading
+pub type ReadingBeforeRecord = reading_lists.ReadingBeforeRecord
 
 pub data Correction is Json {
   owed: Owed,
@@ -388,130 +387,6 @@ fn correct_workers(
   }
 
   workers.entry_list().map(entry => correct_worker(site, rest_day, entry.key, entry.value))
-}
-
-fn new_readings(areas: Map<Text, SurveyedArea>) -> List<NewReading> {
-  claim are_new_readings_of(result, areas)
-
-  var readings = List<NewReading>()
-  for name, place in areas {
-    invariant every new in readings { new.is_true_of(areas) }
-
-    readings.append(new_readings_in(name, place))
-  }
-
-  readings
-}
-
-fn new_readings_in(name: Str, place: SurveyedArea) -> List<NewReading> {
-  claim lists_all_of(result, name, place.area)
-  claim every new in result {
-    new.area == name and place.area.new.has(new.reading) and new.reach == place.reach(new.reading)
-  }
-
-  by_date = place.area.new.sorted_by(reading => reading.date)
-  by_date.map(reading => NewReading { area: name, reading, reach: place.reach(reading) })
-}
-
-pub spec fn are_new_readings_of(listed: [NewReading], areas: Map<Text, SurveyedArea>) -> Bool {
-  (every new in listed { new.is_true_of(areas) })
-    and every name, place in areas { lists_all_of(listed, name, place.area) }
-}
-
-spec fn lists_all_of(listed: [NewReading], name: Str, area: Area) -> Bool {
-  every reading in area.new {
-    listed.any(new => new.area == name and new.reading == reading)
-  }
-}
-
-pub spec fn NewReading.is_true_of(self, areas: Map<Text, SurveyedArea>) -> Bool {
-  areas.get(@area) is some(place)
-    and place.is_reach_of(@reach, @reading)
-    and if place.days == 1 { @reach == place.area.reach(@reading) }
-}
-
-fn readings_before_records(areas: Map<Text, Area>) -> List<ReadingBeforeRecord> {
-  claim are_readings_before_records(result, areas)
-
-  areas.entry_list().flat_map(entry => readings_before_records_in(entry.key, entry.value))
-}
-
-fn readings_before_records_in(name: Str, area: Area) -> List<ReadingBeforeRecord> {
-  claim every entry in result {
-    entry.area == name
-      and area.new.has(entry.reading)
-      and area.is_next_record(entry.record, entry.reading.date)
-  }
-
-  claim every reading in area.new {
-    if area.recorded.any(record => reading.date < record.date) {
-      result.any(entry => entry.reading == reading)
-    }
-  }
-
-  records = area.recorded.sorted_by(record => record.date)
-  by_date = area.new.sorted_by(reading => reading.date)
-  var listed = List<ReadingBeforeRecord>()
-  for at, reading in by_date {
-    invariant every entry in listed {
-      entry.area == name
-        and area.new.has(entry.reading)
-        and area.is_next_record(entry.record, entry.reading.date)
-    }
-
-    invariant every done in by_date[..at] {
-      if area.recorded.any(record => done.date < record.date) {
-        listed.any(entry => entry.reading == done)
-      }
-    }
-
-    record = first_after(records, reading.date) else continue
-    listed.push(ReadingBeforeRecord { area: name, reading, record })
-  }
-
-  listed
-}
-
-// Just the new readings that have a later record are listed, each with the first such record.
-pub spec fn are_readings_before_records(
-  listed: [ReadingBeforeRecord],
-  areas: Map<Text, Area>,
-) -> Bool {
-  (every entry in listed {
-    areas.get(entry.area) is some(area)
-      and area.new.has(entry.reading)
-      and area.is_next_record(entry.record, entry.reading.date)
-  })
-    and every name, area in areas {
-      every reading in area.new {
-        if area.recorded.any(record => reading.date < record.date) {
-          listed.any(entry => entry.area == name and entry.reading == reading)
-        }
-      }
-    }
-}
-
-fn outdated_readings(workers: [WorkerCorrection]) -> List<OutdatedReading> {
-  var found = Map<(Text, Date), OutdatedReading>()
-  for worker in workers {
-    for shift in worker.shifts {
-      for stay in shift.stays {
-        if not stay.is_outdated { continue }
-        first_use = OutdatedReading {
-          area: stay.area,
-          reading: stay.reading,
-          first_shift: shift.date,
-          last_shift: shift.date,
-        }
-
-        edit outdated = found.get_or_insert((stay.area, stay.reading.date), first_use)
-        if shift.date < outdated.first_shift { outdated.first_shift = shift.date }
-        if outdated.last_shift < shift.date { outdated.last_shift = shift.date }
-      }
-    }
-  }
-
-  found.values().sorted_by(outdated => (outdated.area[..], outdated.first_shift))
 }
 
 // Rule 8: a case that's accepted gets the same answer without its `as_of`.

@@ -3,7 +3,7 @@ import ./dose { Minutes }
 import ./samples {
   area, factory, higher_bands, march, reading, share, shift, three_bands, three_db,
 }
-import ./surveys { Level, Readings }
+import ./surveys { Level, Reading, Readings }
 import ./terms { Revision }
 
 const agreement = Agreement { formula: three_db, bands: three_bands, rest_day_minutes: 120 }

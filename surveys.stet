@@ -72,13 +72,6 @@ pub spec fn is_last_by(reading: Reading, day: Date, taken: [Reading]) -> Bool {
     and every other in taken { other.date <= reading.date or day < other.date }
 }
 
-// True if `record` is the first of the recorded readings that were taken after `day`.
-pub spec fn Area.is_next_record(self, record: Reading, day: Date) -> Bool {
-  @recorded.has(record)
-    and day < record.date
-    and every other in @recorded { other.date <= day or record.date <= other.date }
-}
-
 pub spec fn Area.is_reach_of(self, reach: Reach, reading: Reading) -> Bool {
   every day: Date {
     if day <= reading.date { reach.includes(day) == @reaches_back(reading, day) }
@@ -176,22 +169,6 @@ fn Area.last_taken(self, day: Date) -> Reading? {
   recorded = latest(@recorded, day)
   new = latest(@new, day) else return recorded
   if recorded is some(other) and new.date < other.date { other } else { new }
-}
-
-// The first of `by_date`, which is in that order, to be taken after a day.
-pub fn first_after(by_date: [Reading], day: Date) -> Reading? {
-  proved require every i in 0..by_date.size {
-    every j in 0..i { by_date[j].date <= by_date[i].date }
-  }
-
-  claim (result is none) == every reading in by_date { reading.date <= day }
-  claim if result is some(first) {
-    by_date.has(first)
-      and day < first.date
-      and every other in by_date { other.date <= day or first.date <= other.date }
-  }
-
-  by_date.get(by_date.partition_point(reading => reading.date <= day))
 }
 
 // True if the machinery on the `last` day wasn't that of the `first`.
