@@ -20,7 +20,7 @@ import ./shifts {
   Move, Shift, Site, Stay, a_louder_shift_has_no_less_dose, grouping_never_lowers_a_shift,
   only_its_days_terms_matter,
 }
-import ./surveys { Area, SurveyDays, surveyed }
+import ./surveys { Area, SurveyDays, group_into_surveys }
 import ./terms {
   Revisions, Schedule, are_ends_of_rest, bands_on, formula_on, rest_only_stops_on,
   revisions_ending_rest,
@@ -303,16 +303,16 @@ pub fn Case.site(self) -> Site {
     result.schedule.on(day).meter == Meter.new(@agreement.formula_on(day))
   }
 
-  claim identical(result.areas, surveyed(@areas, @days_in_a_survey()))
+  claim identical(result.areas, group_into_surveys(@areas, @days_in_a_survey()))
   claim every name: Text { result.areas.has(name) == @areas.has(name) }
   claim every name, area in @areas {
-    result.areas.get(name) is some(place)
-      and place.area == area
-      and place.days == (@survey_days else 1)
+    result.areas.get(name) is some(surveyed)
+      and surveyed.area == area
+      and surveyed.days == (@survey_days else 1)
   }
 
   schedule = Schedule.new(@agreement.formula, @agreement.bands, @agreement.revisions)
-  Site { schedule, areas: surveyed(@areas, @days_in_a_survey()) }
+  Site { schedule, areas: group_into_surveys(@areas, @days_in_a_survey()) }
 }
 
 // Rule 1: a stay isn't judged by a reading of later machinery, nor by other machinery at all
@@ -332,9 +332,9 @@ pub spec fn Case.keeps_to_the_machinery(self, stay: Stay, day: Date) -> Bool {
 // recorded reading, nor into either if they last a day.
 pub spec fn Case.gives_the_readings_of(self, stay: Stay, day: Date) -> Bool {
   @areas.get(stay.area) is some(area)
-    and @site().areas.get(stay.area) is some(place)
+    and @site().areas.get(stay.area) is some(surveyed)
     and area.reading_on(day) is some(reading)
-    and place.stands_in(stay.reading, reading)
+    and surveyed.stands_in(stay.reading, reading)
     and stay.recorded == area.recorded_on(day)
     and (if (@survey_days else 1) == 1 { stay.reading == reading })
     and every next in area.new {

@@ -10,28 +10,30 @@ pub fn new_readings(areas: Map<Text, SurveyedArea>) -> List<NewReading> {
   claim are_new_readings_of(result, areas)
 
   var readings = List<NewReading>()
-  for name, place in areas {
+  for name, surveyed in areas {
     invariant every new in readings { new.is_true_of(areas) }
 
-    readings.append(new_readings_in(name, place))
+    readings.append(new_readings_in(name, surveyed))
   }
 
   readings
 }
 
-fn new_readings_in(name: Str, place: SurveyedArea) -> List<NewReading> {
-  claim lists_all_of(result, name, place.area)
+fn new_readings_in(name: Str, surveyed: SurveyedArea) -> List<NewReading> {
+  claim lists_all_of(result, name, surveyed.area)
   claim every new in result {
-    new.area == name and place.area.new.has(new.reading) and new.reach == place.reach(new.reading)
+    new.area == name
+      and surveyed.area.new.has(new.reading)
+      and new.reach == surveyed.grouped_reach(new.reading)
   }
 
-  by_date = place.area.new.sorted_by(reading => reading.date)
-  by_date.map(reading => NewReading { area: name, reading, reach: place.reach(reading) })
+  by_date = surveyed.area.new.sorted_by(reading => reading.date)
+  by_date.map(reading => NewReading { area: name, reading, reach: surveyed.grouped_reach(reading) })
 }
 
 pub spec fn are_new_readings_of(listed: [NewReading], areas: Map<Text, SurveyedArea>) -> Bool {
   (every new in listed { new.is_true_of(areas) })
-    and every name, place in areas { lists_all_of(listed, name, place.area) }
+    and every name, surveyed in areas { lists_all_of(listed, name, surveyed.area) }
 }
 
 spec fn lists_all_of(listed: [NewReading], name: Str, area: Area) -> Bool {
@@ -41,9 +43,9 @@ spec fn lists_all_of(listed: [NewReading], name: Str, area: Area) -> Bool {
 }
 
 pub spec fn NewReading.is_true_of(self, areas: Map<Text, SurveyedArea>) -> Bool {
-  areas.get(@area) is some(place)
-    and place.is_reach_of(@reach, @reading)
-    and if place.days == 1 { @reach == place.area.reach(@reading) }
+  areas.get(@area) is some(surveyed)
+    and surveyed.is_grouped_reach_of(@reach, @reading)
+    and if surveyed.days == 1 { @reach == surveyed.area.reach(@reading) }
 }
 
 // A reading that was used after its machinery had changed, for want of a later one. The shifts from

@@ -4,7 +4,7 @@ import ./bands { Allowance, Band, Bands, Money, Owed }
 import ./dose { Formula, Minutes }
 import ./shares { Share }
 import ./shifts { Shift, Site }
-import ./surveys { Area, Level, Reading, Readings, surveyed }
+import ./surveys { Area, Level, Reading, Readings, group_into_surveys }
 import ./terms { Schedule }
 
 // A day in March 2026.
@@ -43,7 +43,7 @@ pub fn factory() -> Map<Text, Area> {
 
 // These areas, under `three_db` and `three_bands`.
 pub fn site_of(areas: Map<Text, Area>) -> Site {
-  Site { schedule: Schedule.new(three_db, three_bands), areas: surveyed(areas) }
+  Site { schedule: Schedule.new(three_db, three_bands), areas: group_into_surveys(areas) }
 }
 
 pub fn shift(

@@ -193,7 +193,7 @@ pub spec fn Site.are_stays_of(self, shift: Shift, stays: [Stay]) -> Bool {
 
 pub spec fn Site.has_readings_of(self, stay: Stay, day: Date) -> Bool {
   @areas.get(stay.area) is some(surveyed)
-    and surveyed.reading_on(day) == stay.reading
+    and surveyed.grouped_reading_on(day) == stay.reading
     and surveyed.area.recorded_on(day) == stay.recorded
     and stay.is_outdated == not surveyed.area.is_unchanged(stay.reading.date, day)
 }
@@ -203,7 +203,7 @@ pub spec fn Site.has_new_reading(self, name: Str) -> Bool {
 }
 
 pub spec fn Site.reading_for(self, name: Str, day: Date) -> Reading? {
-  (try @areas.get(name)).reading_on(day)
+  (try @areas.get(name)).grouped_reading_on(day)
 }
 
 // Timesheets have a column for every area, so an entry of 0 minutes only has its name checked.
@@ -226,7 +226,7 @@ fn Site.stays(self, shift: Shift) -> List<Stay> {
 
 fn Site.stay(self, name: Str, minutes: Minutes, day: Date) -> Stay {
   surveyed = @areas.get(name) else fail MissingLevel.unknown_area(name)
-  reading = surveyed.reading_on(day) else fail MissingLevel.no_reading(name)
+  reading = surveyed.grouped_reading_on(day) else fail MissingLevel.no_reading(name)
   is_outdated = surveyed.area.changed_between(reading.date, day)
   Stay { area: name, minutes, reading, recorded: surveyed.area.recorded_on(day), is_outdated }
 }
@@ -363,7 +363,7 @@ pub proof fn grouping_never_lowers_a_shift(
   require was.corrects(shift, ungrouped), now.corrects(shift, grouped)
   require ungrouped.schedule.on(shift.date) == grouped.schedule.on(shift.date)
   require every name, plain in ungrouped.areas {
-    plain.days == 1 and grouped.areas.get(name) is some(place) and place.area == plain.area
+    plain.days == 1 and grouped.areas.get(name) is some(surveyed) and surveyed.area == plain.area
   }
 
   claim now.is_no_worse_than(was)

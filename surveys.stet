@@ -56,7 +56,12 @@ pub spec fn Area.is_of_machinery(self, reading: Reading, day: Date) -> Bool {
 
 // True if `reading` is a recorded one from after `day`, and the first of `taken` to measure that
 // day's machinery.
-pub spec fn Area.is_first_record(self, reading: Reading, day: Date, taken: [Reading]) -> Bool {
+pub spec fn Area.is_first_record_of_machinery(
+  self,
+  reading: Reading,
+  day: Date,
+  taken: [Reading],
+) -> Bool {
   @recorded.has(reading)
     and day < reading.date
     and @is_of_machinery(reading, day)
@@ -86,7 +91,7 @@ pub fn Area.reach(self, reading: Reading) -> Reach {
   claim if result is :earlier_reading(day) { @new.any(earlier => earlier.date == day) }
 
   last_change = @machine_changes.filter(change => change <= reading.date).max_by(change => change)
-  previous = latest(@new.filter(other => other.date < reading.date), reading.date)
+  previous = last_by(@new.filter(other => other.date < reading.date), reading.date)
   if previous is some(earlier) {
     if last_change is some(change) and earlier.date < change { return :machine_change(change) }
     return :earlier_reading(earlier.date)
@@ -106,13 +111,13 @@ pub fn Area.recorded_on(self, day: Date) -> Reading? {
   }
 
   claim if result is some(reading) {
-    is_last_by(reading, day, @recorded) or @is_first_record(reading, day, @recorded)
+    is_last_by(reading, day, @recorded) or @is_first_record_of_machinery(reading, day, @recorded)
   }
 
   claim (result is none)
     == every other in @recorded { day < other.date and not @is_of_machinery(other, day) }
 
-  @standing_on(day, latest(@recorded, day))
+  @standing_on(day, last_by(@recorded, day))
 }
 
 // The reading that applies to a day, from both lists, before any are grouped into surveys.
@@ -137,7 +142,7 @@ pub fn Area.reading_on(self, day: Date) -> Reading? {
   claim if result is some(reading) {
     @reaches_back(reading, day)
       or is_last_by(reading, day, taken)
-      or @is_first_record(reading, day, taken)
+      or @is_first_record_of_machinery(reading, day, taken)
   }
 
   // A recorded reading gives way to a new one of the same date.
@@ -148,7 +153,7 @@ pub fn Area.reading_on(self, day: Date) -> Reading? {
   claim (result is none)
     == every other in taken { day < other.date and not @is_of_machinery(other, day) }
 
-  @next_of_machinery(@new, day) else @standing_on(day, @last_taken(day))
+  @next_of_machinery(@new, day) else @standing_on(day, @last_of_either_kind(day))
 }
 
 // The `last` reading taken by a day stays in force, unless it's missing or of older machinery and
@@ -165,9 +170,9 @@ fn Area.next_of_machinery(self, readings: [Reading], day: Date) -> Reading? {
 }
 
 // The last reading of either kind that was taken by a day.
-fn Area.last_taken(self, day: Date) -> Reading? {
-  recorded = latest(@recorded, day)
-  new = latest(@new, day) else return recorded
+fn Area.last_of_either_kind(self, day: Date) -> Reading? {
+  recorded = last_by(@recorded, day)
+  new = last_by(@new, day) else return recorded
   if recorded is some(other) and new.date < other.date { other } else { new }
 }
 
@@ -178,7 +183,7 @@ pub fn Area.changed_between(self, first: Date, last: Date) -> Bool {
   @machine_changes.any(change => first < change and change <= last)
 }
 
-fn latest(readings: [Reading], day: Date) -> Reading? {
+fn last_by(readings: [Reading], day: Date) -> Reading? {
   claim (result is none) == every reading in readings { day < reading.date }
   claim if result is some(found) { is_last_by(found, day, readings) }
 
@@ -248,10 +253,10 @@ pub fn SurveyedArea.new(area: Area, days: SurveyDays) -> SurveyedArea {
   SurveyedArea { area, days, surveys: area.surveys(days) }
 }
 
-pub fn surveyed(areas: Map<Text, Area>, days: SurveyDays = 1) -> Map<Text, SurveyedArea> {
+pub fn group_into_surveys(areas: Map<Text, Area>, days: SurveyDays = 1) -> Map<Text, SurveyedArea> {
   claim every name: Text { result.has(name) == areas.has(name) }
   claim every name, area in areas {
-    result.get(name) is some(place) and place.area == area and place.days == days
+    result.get(name) is some(surveyed) and surveyed.area == area and surveyed.days == days
   }
 
   Map.of(areas.entry_list(), entry => (entry.key, SurveyedArea.new(entry.value, days)))
@@ -264,7 +269,7 @@ pub spec fn SurveyedArea.stands_in(self, used: Reading, reading: Reading) -> Boo
 }
 
 // The reading that a day's shifts are judged by.
-pub fn SurveyedArea.reading_on(self, day: Date) -> Reading? {
+pub fn SurveyedArea.grouped_reading_on(self, day: Date) -> Reading? {
   claim (result is none) == (@area.reading_on(day) is none)
   claim if result is some(used) and @area.reading_on(day) is some(reading) {
     @stands_in(used, reading)
@@ -287,7 +292,7 @@ pub fn SurveyedArea.reading_on(self, day: Date) -> Reading? {
 
 // True if a new reading is its survey's loudest and `reach` has just the days that the survey's
 // first reaches back to, or if it's another and `reach` names the loudest.
-pub spec fn SurveyedArea.is_reach_of(self, reach: Reach, reading: Reading) -> Bool {
+pub spec fn SurveyedArea.is_grouped_reach_of(self, reach: Reach, reading: Reading) -> Bool {
   @area.new.has(reading) and every survey in @surveys {
     if survey.includes(reading.date) {
       if reading == survey.loudest {
@@ -300,10 +305,10 @@ pub spec fn SurveyedArea.is_reach_of(self, reach: Reach, reading: Reading) -> Bo
 }
 
 // A survey's loudest reaches back as far as its first would have.
-pub fn SurveyedArea.reach(self, new_reading: Reading) -> Reach {
+pub fn SurveyedArea.grouped_reach(self, new_reading: Reading) -> Reach {
   require @area.new.has(new_reading)
 
-  claim @is_reach_of(result, new_reading)
+  claim @is_grouped_reach_of(result, new_reading)
   claim if @days == 1 { result == @area.reach(new_reading) }
   claim never panics
 

@@ -99,16 +99,16 @@ test "a survey's loudest applies wherever one of its readings would have, and no
   recorded: Readings = [reading(1, 80), reading(11, 99), reading(20, 70)]
   press =
     SurveyedArea.new(area(recorded, [reading(10, 84), reading(12, 88), reading(14, 86)], [5]), 7)
-  expect press.reading_on(march(4)) == reading(1, 80)
-  expect press.reading_on(march(each(5..20))) == reading(12, 88)
-  expect press.reading_on(march(20)) == reading(20, 70)
+  expect press.grouped_reading_on(march(4)) == reading(1, 80)
+  expect press.grouped_reading_on(march(each(5..20))) == reading(12, 88)
+  expect press.grouped_reading_on(march(20)) == reading(20, 70)
 }
 
 test "a louder reading doesn't cross a machine change, in either direction" {
   (before, after) = each((reading(10, 84), reading(12, 91)), (reading(10, 91), reading(12, 84)))
   press = SurveyedArea.new(area([], [before, after], [11]), 7)
-  expect press.reading_on(march(each(1, 10))) == before
-  expect press.reading_on(march(each(11, 12, 13))) == after
+  expect press.grouped_reading_on(march(each(1, 10))) == before
+  expect press.grouped_reading_on(march(each(11, 12, 13))) == after
 }
 
 test "a survey's loudest reaches back as far as its first, and replaces the others" {
@@ -120,7 +120,7 @@ test "a survey's loudest reaches back as far as its first, and replaces the othe
     reading(15, 85),
   ]
   press = SurveyedArea.new(area([], new, [14]), 7)
-  expect new.map(taken => press.reach(taken)) == [
+  expect new.map(taken => press.grouped_reach(taken)) == [
     :unlimited,
     :replaced_by(march(12)),
     :earlier_reading(march(2)),
@@ -131,6 +131,6 @@ test "a survey's loudest reaches back as far as its first, and replaces the othe
 
 test "a longer survey can leave a day quieter, since the next one begins later" {
   press = area([], [reading(10, 84), reading(12, 84), reading(13, 91)], [])
-  expect SurveyedArea.new(press, 2).reading_on(march(12)) == reading(13, 91)
-  expect SurveyedArea.new(press, 3).reading_on(march(12)) == reading(10, 84)
+  expect SurveyedArea.new(press, 2).grouped_reading_on(march(12)) == reading(13, 91)
+  expect SurveyedArea.new(press, 3).grouped_reading_on(march(12)) == reading(10, 84)
 }
