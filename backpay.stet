@@ -15,12 +15,13 @@ import ./reading_lists {
   are_new_readings_of, are_readings_before_records, new_readings, outdated_readings,
   readings_before_records,
 }
+import ./readings { Area }
 import ./shares { Share, add_up_to, is_total_by_area, total_by_area }
 import ./shifts {
   Move, Shift, Site, Stay, a_louder_shift_has_no_less_dose, grouping_never_lowers_a_shift,
   only_its_days_terms_matter,
 }
-import ./surveys { Area, SurveyDays, group_into_surveys }
+import ./surveys { SurveyDays, group_into_surveys }
 import ./terms {
   Revisions, Schedule, are_ends_of_rest, bands_on, formula_on, rest_only_stops_on,
   revisions_ending_rest,

@@ -1,9 +1,9 @@
 import ./bands { Allowance, Band }
 import ./dose { Minutes }
+import ./readings { Level, Reading, Readings }
 import ./samples {
   area, factory, higher_bands, march, reading, share, shift, three_bands, three_db,
 }
-import ./surveys { Level, Reading, Readings }
 import ./terms { Revision }
 
 const agreement = Agreement { formula: three_db, bands: three_bands, rest_day_minutes: 120 }

@@ -2,7 +2,7 @@
 pub module
 
 import time { Date }
-import ./surveys { Area }
+import ./readings { Area }
 import ./terms { Revision }
 import ./workers { Worker }
 

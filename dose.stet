@@ -6,7 +6,7 @@
 // eight-hour criterion must come to 100.00%, and not a rounding error less.
 pub module
 
-import ./surveys { Level }
+import ./readings { Level }
 
 pub type Dose = Decimal(2) where it >= 0  // In percent.
 pub type Minutes = Int where 0 <= it <= 24 * 60

@@ -5,9 +5,9 @@ import ./backpay { Agreement, Case, ReadingBeforeRecord, correct, correct_by_per
 import ./bands { Allowance, Band, Bands, Owed }
 import ./dose { Formula, Minutes }
 import ./periods { PeriodLength }
+import ./readings { Level, Reach, Reading }
 import ./samples { area, march, reading, shift, three_bands, three_db }
 import ./shifts { Shift }
-import ./surveys { Level, Reach, Reading }
 import ./terms { Revision }
 import ./workers { Refusal, Worker }
 

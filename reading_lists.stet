@@ -1,7 +1,8 @@
 // Makes a correction's three lists of readings: the new ones with how far back each reaches, those
 // that were used when they were outdated, and the new ones that are older than a record.
 import time { Date }
-import ./surveys { Area, Reach, Reading, SurveyedArea }
+import ./readings { Area, Reach, Reading }
+import ./surveys { SurveyedArea }
 import ./workers { WorkerCorrection }
 
 pub data NewReading { area: Text, reading: Reading, reach: Reach }

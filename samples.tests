@@ -2,9 +2,10 @@
 import time { Date }
 import ./bands { Allowance, Band, Bands, Money, Owed }
 import ./dose { Formula, Minutes }
+import ./readings { Area, Level, Reading, Readings }
 import ./shares { Share }
 import ./shifts { Shift, Site }
-import ./surveys { Area, Level, Reading, Readings, group_into_surveys }
+import ./surveys { group_into_surveys }
 import ./terms { Schedule }
 
 // A day in March 2026.

@@ -7,8 +7,9 @@ import time { Date }
 import ./bands { Allowance, Band, Bands, Owed, a_higher_dose_never_earns_less, band_for }
 import ./dose { Dose, Exposure, Meter, Minutes }
 import ./periods { Figure }
+import ./readings { Reading }
 import ./shares { Cause, Share, add_up_to, is_in_proportion, share_out }
-import ./surveys { Reading, SurveyedArea }
+import ./surveys { SurveyedArea }
 import ./terms { Schedule }
 
 pub type MinutesByArea = Map<Text, Minutes>

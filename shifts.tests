@@ -1,5 +1,5 @@
+import ./readings { Area }
 import ./samples { area, factory, reading, share, shift, site_of }
-import ./surveys { Area }
 
 fn correct(worked: Shift) -> ShiftCorrection { site_of(factory()).correct_shift(worked) }
 

@@ -1,7 +1,6 @@
 // Dividing what's owed into months or years, with --by.
 import backpay { Correction }
 import json
-import backpay/bands { Owed }
 import server/scenarios { CommandResult, run_command }
 import ./cases { cy_working, example_with_workers, revised, rise, shift_json, shifts_field }
 import ./runs { with_tool }
