@@ -4,19 +4,17 @@ pub module
 
 import json { Json }
 import time { Date }
-import ./bands { Bands, Owed, a_higher_dose_never_earns_less, band_for, total }
+import ./bands { Bands, Owed, a_higher_dose_never_earns_less, band_for }
 import ./dates { LateDate, ends_by, late_date }
 import ./dose { Formula, Meter }
 import ./names { AlikeWorkers, alike_workers, are_alike, none_are_alike }
-import ./periods {
-  Figure, PeriodLength, PeriodTotal, figures_add_up, is_total_by_period, total_by_period,
-}
+import ./periods { PeriodLength, PeriodTotal, is_total_by_period, total_by_period }
 import ./reading_lists {
   are_new_readings_of, are_readings_before_records, new_readings, outdated_readings,
   readings_before_records,
 }
 import ./readings { Area }
-import ./shares { Share, add_up_to, is_total_by_area, total_by_area }
+import ./shares { Share }
 import ./shifts {
   Move, Shift, Site, Stay, a_louder_shift_has_no_less_dose, grouping_never_lowers_a_shift,
   only_its_days_terms_matter,
@@ -26,6 +24,7 @@ import ./terms {
   Revisions, Schedule, are_ends_of_rest, bands_on, formula_on, rest_only_stops_on,
   revisions_ending_rest,
 }
+import ./totals { Figure, Total, add_up }
 import ./workers {
   Refusal, RestDayMinutes, Worker, WorkerCorrection, correct_worker,
   only_remeasured_areas_are_responsible, periods_add_up,
@@ -70,6 +69,10 @@ pub data Correction is Json {
   workers: List<WorkerCorrection>,
 }
 
+pub fn Correction.total(self) -> Total {
+  Total { owed: @owed, new_rest_days: @new_rest_days, owed_already: @owed_already, shares: @shares }
+}
+
 // Fails for a date after `as_of`, or else for two workers with alike names, or else for the first
 // shift that can't be corrected.
 pub fn correct(case: Case) -> Correction fails LateDate | AlikeWorkers | Refusal {
@@ -109,8 +112,11 @@ pub fn correct(case: Case) -> Correction fails LateDate | AlikeWorkers | Refusal
     }
   }
 
-  claim if succeeds { result.totals_its_workers() }
-  claim if succeeds { add_up_to(result.owed, result.owed_already, result.shares) }
+  claim if succeeds {
+    result.total().is_sum_of(result.workers.map(worker => worker.total()))
+  }
+
+  claim if succeeds { result.total().is_accounted_for() }
 
   // Rule 1, for what's returned.
   claim if succeeds {
@@ -206,12 +212,12 @@ pub fn correct(case: Case) -> Correction fails LateDate | AlikeWorkers | Refusal
   }
 
   proof distinct_shifts_are_listed_once(case.workers, workers)
-  proof workers_add_up(workers)
+  Total { owed, new_rest_days, owed_already, shares } = add_up(workers, worker => worker.total())
   Correction {
-    owed: total(workers.map(worker => worker.owed)),
-    new_rest_days: workers.sum(worker => worker.new_rest_days),
-    owed_already: total(workers.map(worker => worker.owed_already)),
-    shares: total_by_area(workers.flat_map(worker => worker.shares)),
+    owed,
+    new_rest_days,
+    owed_already,
+    shares,
     new_readings: new_readings(site.areas),
     outdated_readings: outdated_readings(workers),
     revisions_ending_rest: revisions_ending_rest(case.agreement.bands, case.agreement.revisions),
@@ -254,7 +260,7 @@ pub fn correct_by_period(case: Case, length: PeriodLength) -> Correction
 
     periods = worker.divide(length, banked[i], rest_day)
     prove every figure: Figure {
-      periods.sum(sum => sum.amount(figure)) == worker.amount(figure)
+      periods.sum(sum => sum.total().amount(figure)) == worker.total().amount(figure)
     } by {
       periods_add_up(plain.workers[i], entries[i].value, case.site(), rest_day, periods, figure)
     }
@@ -264,10 +270,9 @@ pub fn correct_by_period(case: Case, length: PeriodLength) -> Correction
 
   parts = correction.workers.flat_map(worker => worker.periods else [])
   prove every figure: Figure {
-    parts.sum(part => part.amount(figure)) == correction.amount(figure)
+    parts.sum(part => part.total().amount(figure)) == correction.total().amount(figure)
   } by {
     workers_periods_add_up(correction.workers, figure)
-    figures_are_the_workers(correction, figure)
   }
 
   correction.periods = total_by_period(parts)
@@ -286,11 +291,9 @@ pub spec fn Correction.only_adds_periods_to(self, plain: Correction) -> Bool {
 pub spec fn Correction.totals_its_workers_periods(self) -> Bool {
   @periods is some(periods)
     and is_total_by_period(periods, @workers.flat_map(worker => worker.periods else []))
-    and every figure: Figure { periods.sum(sum => sum.amount(figure)) == @amount(figure) }
-}
-
-pub spec fn Correction.amount(self, figure: Figure) -> Int {
-  figure.among(@owed, @new_rest_days, @owed_already, @shares)
+    and every figure: Figure {
+      periods.sum(sum => sum.total().amount(figure)) == @total().amount(figure)
+    }
 }
 
 // What the case's shifts are judged by.
@@ -357,16 +360,6 @@ pub spec fn has_no_shift_twice(workers: [WorkerCorrection]) -> Bool {
       }
     }
   }
-}
-
-// Each of the case's figures is the sum of the workers' own.
-pub spec fn Correction.totals_its_workers(self) -> Bool {
-  @owed.pay.units == @workers.sum(worker => worker.owed.pay.units)
-    and @owed.rest_minutes == @workers.sum(worker => worker.owed.rest_minutes)
-    and @new_rest_days == @workers.sum(worker => worker.new_rest_days)
-    and @owed_already.pay.units == @workers.sum(worker => worker.owed_already.pay.units)
-    and @owed_already.rest_minutes == @workers.sum(worker => worker.owed_already.rest_minutes)
-    and is_total_by_area(@shares, @workers.flat_map(worker => worker.shares))
 }
 
 fn correct_workers(
@@ -513,49 +506,13 @@ proof fn distinct_shifts_are_listed_once(given: Map<Text, Worker>, workers: [Wor
   claim has_no_shift_twice(workers)
 }
 
-proof fn workers_add_up(workers: [WorkerCorrection]) {
-  require every worker in workers { add_up_to(worker.owed, worker.owed_already, worker.shares) }
-
-  spec shares = workers.flat_map(worker => worker.shares)
-  claim workers.sum(worker => worker.owed_already.pay.units)
-      + shares.sum(share => share.owed.pay.units)
-    == workers.sum(worker => worker.owed.pay.units)
-  claim workers.sum(worker => worker.owed_already.rest_minutes)
-      + shares.sum(share => share.owed.rest_minutes)
-    == workers.sum(worker => worker.owed.rest_minutes)
-
-  if workers.size > 0 { workers_add_up(workers[..workers.size - 1]) }
-}
-
 proof fn workers_periods_add_up(workers: [WorkerCorrection], figure: Figure) {
   require every worker in workers {
-    (worker.periods else []).sum(sum => sum.amount(figure)) == worker.amount(figure)
+    (worker.periods else []).sum(sum => sum.total().amount(figure)) == worker.total().amount(figure)
   }
 
-  claim workers.flat_map(worker => worker.periods else []).sum(part => part.amount(figure))
-    == workers.sum(worker => worker.amount(figure))
+  claim workers.flat_map(worker => worker.periods else []).sum(part => part.total().amount(figure))
+    == workers.sum(worker => worker.total().amount(figure))
 
   if workers.size > 0 { workers_periods_add_up(workers[..workers.size - 1], figure) }
-}
-
-proof fn figures_are_the_workers(correction: Correction, figure: Figure) {
-  require correction.totals_its_workers()
-
-  claim correction.workers.sum(worker => worker.amount(figure)) == correction.amount(figure)
-
-  workers = correction.workers
-  figures_add_up(
-    workers,
-    worker => worker.owed,
-    worker => worker.new_rest_days,
-    worker => worker.owed_already,
-    worker => worker.shares,
-    figure,
-  )
-  prove workers.sum(worker => worker.amount(figure)) == workers.sum(
-    worker => figure.among(worker.owed, worker.new_rest_days, worker.owed_already, worker.shares)
-  )
-  prove workers.sum(worker => worker.amount(figure)) == correction.amount(figure) by {
-    cases figure
-  }
 }

@@ -135,13 +135,6 @@ pub spec fn rest_for(shares: [Share], area: Str) -> Int {
   shares.sum(share => if share.area == area { share.owed.rest_minutes } else { 0 })
 }
 
-// Rule 6: every cent and minute that's owed was either due already, or is in an area's share.
-pub spec fn add_up_to(owed: Owed, owed_already: Owed, shares: [Share]) -> Bool {
-  owed_already.pay.units + shares.sum(share => share.owed.pay.units) == owed.pay.units
-    and owed_already.rest_minutes + shares.sum(share => share.owed.rest_minutes)
-      == owed.rest_minutes
-}
-
 proof fn only_share_for(shares: [Share], area: Str) {
   require has_each_area_once(shares)
 

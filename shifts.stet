@@ -6,11 +6,11 @@ part proofs/shifts
 import time { Date }
 import ./bands { Allowance, Band, Bands, Owed, a_higher_dose_never_earns_less, band_for }
 import ./dose { Dose, Exposure, Meter, Minutes }
-import ./periods { Figure }
 import ./readings { Reading }
-import ./shares { Cause, Share, add_up_to, is_in_proportion, share_out }
+import ./shares { Cause, Share, is_in_proportion, share_out }
 import ./surveys { SurveyedArea }
 import ./terms { Schedule }
+import ./totals { Total }
 
 pub type MinutesByArea = Map<Text, Minutes>
   where it.values().sum() <= 24 * 60, "adds up to more than 24 hours"
@@ -46,6 +46,11 @@ pub data ShiftCorrection {
   recorded_dose: Dose,  // From the areas that have a recorded level for the day.
   owed_already: Owed,   // The part of `owed` that was due on the recorded levels too.
   shares: List<Share>,  // The rest of it, by the areas responsible.
+}
+
+// A shift completes no rest day by itself.
+pub fn ShiftCorrection.total(self) -> Total {
+  Total { owed: @owed, new_rest_days: 0, owed_already: @owed_already, shares: @shares }
 }
 
 // Guessing a level would underpay without anyone noticing, so a shift that lacks one is refused.
@@ -146,18 +151,13 @@ pub spec fn ShiftCorrection.sets_apart_what_was_due(self, shift: Shift, bands: B
 
 // Rule 6: the parts add up to what's owed, and each share is for an area that was found louder.
 pub spec fn ShiftCorrection.is_accounted_for(self) -> Bool {
-  add_up_to(@owed, @owed_already, @shares) and every share in @shares {
+  @total().is_accounted_for() and every share in @shares {
     @stays.any(stay => stay.area == share.area and stay.was_louder())
   }
 }
 
 pub spec fn ShiftCorrection.has_no_part_of_nothing(self) -> Bool {
   if @owed == Owed {} { @owed_already == Owed {} and @shares.is_empty() }
-}
-
-// A shift completes no rest day by itself.
-pub spec fn ShiftCorrection.amount(self, figure: Figure) -> Int {
-  figure.among(@owed, 0, @owed_already, @shares)
 }
 
 // Each area that added to the dose has one share, in proportion to what it added.

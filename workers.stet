@@ -3,15 +3,13 @@ pub module
 
 import time { Date }
 import unicode { name_key }
-import ./bands { Owed, total }
+import ./bands { Owed }
 import ./dose { Minutes }
 import ./names { are_alike, is_no_name }
-import ./periods {
-  Figure, Period, PeriodLength, PeriodTotal, amount_in, are_in_order, figures_add_up,
-  total_by_period,
-}
-import ./shares { Share, add_up_to, is_total_by_area, total_by_area }
+import ./periods { Period, PeriodLength, PeriodTotal, amount_in, are_in_order, total_by_period }
+import ./shares { Share }
 import ./shifts { MissingLevel, NoTime, Shift, ShiftCorrection, Site }
+import ./totals { Figure, Total, add_up }
 
 pub type RestDayMinutes = Minutes where it >= 1
 
@@ -29,6 +27,10 @@ pub data WorkerCorrection {
   shares: List<Share>,  // The rest of it, by the areas responsible.
   periods: List<PeriodTotal>? = none,  // From the earliest, if they were asked for.
   shifts: List<ShiftCorrection>,
+}
+
+pub fn WorkerCorrection.total(self) -> Total {
+  Total { owed: @owed, new_rest_days: @new_rest_days, owed_already: @owed_already, shares: @shares }
 }
 
 // A shift that can't be corrected, and why.
@@ -78,16 +80,17 @@ pub fn correct_worker(
     }
   })
 
-  proof shifts_add_up(shifts)
-  owed = total(shifts.map(shift => shift.owed))
+  sum = add_up(shifts, shift => shift.total())
+  prove sum.amount(:pay) >= 0 and sum.amount(:rest_minutes) >= 0
+  Total { owed, owed_already, shares, .. } = take sum
   rest = worker.rest_banked + owed.rest_minutes
   WorkerCorrection {
     name,
     owed,
     new_rest_days: rest / rest_day - worker.rest_banked / rest_day,
     minutes_toward_next_rest_day: rest % rest_day,
-    owed_already: total(shifts.map(shift => shift.owed_already)),
-    shares: total_by_area(shifts.flat_map(shift => shift.shares)),
+    owed_already,
+    shares,
     shifts,
   }
 }
@@ -105,7 +108,8 @@ pub fn WorkerCorrection.divide(
   claim count_days_in_order(result, rest_banked, rest_day)
   claim every figure: Figure {
     figure is :rest_days
-      or result.sum(sum => sum.amount(figure)) == @shifts.sum(shift => shift.amount(figure))
+      or result.sum(sum => sum.total().amount(figure))
+        == @shifts.sum(shift => shift.total().amount(figure))
   }
 
   parts = @shifts.filter_map(shift => part_for(shift, length))
@@ -139,13 +143,7 @@ fn count_rest_days(edit periods: List<PeriodTotal>, rest_banked: Size, rest_day:
 // Rest days can't be counted until the periods are in order, so a shift's part has none.
 fn part_for(shift: ShiftCorrection, length: PeriodLength) -> PeriodTotal? {
   if shift.owed == Owed {} { return none }
-  PeriodTotal {
-    period: length.period_of(shift.date),
-    owed: shift.owed,
-    new_rest_days: 0,
-    owed_already: shift.owed_already,
-    shares: shift.shares,
-  }
+  PeriodTotal.new(length.period_of(shift.date), shift.total())
 }
 
 // Just the periods in which a shift is owed something are listed, each with the sum of its shifts.
@@ -163,7 +161,8 @@ pub spec fn are_periods_of(
     })
     and every sum in periods {
       every figure: Figure {
-        figure is :rest_days or sum.amount(figure) == amount_for(shifts, length, sum.period, figure)
+        figure is :rest_days
+          or sum.total().amount(figure) == amount_for(shifts, length, sum.period, figure)
       }
     }
 }
@@ -174,7 +173,11 @@ spec fn amount_for(
   period: Period,
   figure: Figure,
 ) -> Int {
-  shifts.sum(shift => if length.period_of(shift.date) == period { shift.amount(figure) } else { 0 })
+  shifts.sum(shift => if length.period_of(shift.date) == period {
+    shift.total().amount(figure)
+  } else {
+    0
+  })
 }
 
 // By the end of each period, the new days are those that the new minutes so far have completed.
@@ -187,10 +190,6 @@ pub spec fn count_days_in_order(
     rest_banked / rest_day + periods[..end].sum(sum => sum.new_rest_days)
       == (rest_banked + periods[..end].sum(sum => sum.owed.rest_minutes)) / rest_day
   }
-}
-
-pub spec fn WorkerCorrection.amount(self, figure: Figure) -> Int {
-  figure.among(@owed, @new_rest_days, @owed_already, @shares)
 }
 
 pub spec fn Worker.can_be_corrected(self, site: Site) -> Bool {
@@ -207,8 +206,13 @@ pub spec fn WorkerCorrection.corrects(
   @settles(worker)
     and (every i, shift in worker.shifts { @shifts[i].corrects(shift, site) })
     and @counts_rest_days(worker, rest_day)
-    and @totals_its_shifts()
-    and add_up_to(@owed, @owed_already, @shares)
+    and @total_without_rest_days().is_sum_of(@shifts.map(shift => shift.total()))
+    and @total().is_accounted_for()
+}
+
+// Rest days come from the worker's minutes as a whole, so they're no sum of the shifts' own.
+pub spec fn WorkerCorrection.total_without_rest_days(self) -> Total {
+  Total { ..@total(), new_rest_days: 0 }
 }
 
 // All that holds of a worker's periods. The last part is rule 10.
@@ -221,7 +225,9 @@ pub spec fn WorkerCorrection.is_divided(
   @periods is some(periods)
     and are_periods_of(periods, @shifts, length)
     and count_days_in_order(periods, worker.rest_banked, rest_day)
-    and every figure: Figure { periods.sum(sum => sum.amount(figure)) == @amount(figure) }
+    and every figure: Figure {
+      periods.sum(sum => sum.total().amount(figure)) == @total().amount(figure)
+    }
 }
 
 // Only days that the new minutes complete are new, and no minute is lost between days.
@@ -236,22 +242,13 @@ pub spec fn WorkerCorrection.counts_rest_days(
     and @new_rest_days >= 0
 }
 
-// Rules 4 and 5: each shift is settled once and by itself, and the worker is owed the sum.
+// Rules 4 and 5: each shift is settled once and by itself, so nothing is taken back.
 pub spec fn WorkerCorrection.settles(self, worker: Worker) -> Bool {
   @shifts.size == worker.shifts.size
     and (every i, shift in worker.shifts { @shifts[i].settles(shift) })
     and are_distinct(worker.shifts)
-    and @owed.pay.units == @shifts.sum(shift => shift.owed.pay.units)
-    and @owed.rest_minutes == @shifts.sum(shift => shift.owed.rest_minutes)
     and @owed.pay >= 0
     and @owed.rest_minutes >= 0
-}
-
-// Rule 6: each area's total is the sum of its shares of the shifts, and so is what was due already.
-pub spec fn WorkerCorrection.totals_its_shifts(self) -> Bool {
-  @owed_already.pay.units == @shifts.sum(shift => shift.owed_already.pay.units)
-    and @owed_already.rest_minutes == @shifts.sum(shift => shift.owed_already.rest_minutes)
-    and is_total_by_area(@shares, @shifts.flat_map(shift => shift.shares))
 }
 
 // True if no two of these could be the same shift. One with no name could be any shift of its day.
@@ -294,20 +291,6 @@ fn repeated_date(shifts: [Shift]) -> Date? {
   none
 }
 
-proof fn shifts_add_up(shifts: [ShiftCorrection]) {
-  require every shift in shifts { add_up_to(shift.owed, shift.owed_already, shift.shares) }
-
-  spec shares = shifts.flat_map(shift => shift.shares)
-  claim shifts.sum(shift => shift.owed_already.pay.units)
-      + shares.sum(share => share.owed.pay.units)
-    == shifts.sum(shift => shift.owed.pay.units)
-  claim shifts.sum(shift => shift.owed_already.rest_minutes)
-      + shares.sum(share => share.owed.rest_minutes)
-    == shifts.sum(shift => shift.owed.rest_minutes)
-
-  if shifts.size > 0 { shifts_add_up(shifts[..shifts.size - 1]) }
-}
-
 // An area that has no new reading is as loud as was recorded, so it can't be responsible.
 pub proof fn only_remeasured_areas_are_responsible(
   corrected: WorkerCorrection,
@@ -343,30 +326,18 @@ pub proof fn periods_add_up(
   require count_days_in_order(periods, worker.rest_banked, rest_day)
   require every other: Figure {
     other is :rest_days
-      or periods.sum(sum => sum.amount(other)) == corrected.shifts.sum(shift => shift.amount(other))
+      or periods.sum(sum => sum.total().amount(other))
+        == corrected.shifts.sum(shift => shift.total().amount(other))
   }
 
-  claim periods.sum(sum => sum.amount(figure)) == corrected.amount(figure)
+  claim periods.sum(sum => sum.total().amount(figure)) == corrected.total().amount(figure)
 
   shifts = corrected.shifts
   if figure is :rest_days {
-    prove periods.sum(sum => sum.amount(:rest_minutes))
-      == shifts.sum(shift => shift.amount(:rest_minutes))
+    prove periods.sum(sum => sum.total().amount(:rest_minutes))
+      == shifts.sum(shift => shift.total().amount(:rest_minutes))
     prove periods.sum(sum => sum.owed.rest_minutes) == corrected.owed.rest_minutes
     prove periods[..periods.size] == periods
     prove periods.sum(sum => sum.new_rest_days) == corrected.new_rest_days
-    return
   }
-
-  figures_add_up(
-    shifts,
-    shift => shift.owed,
-    _ => 0,
-    shift => shift.owed_already,
-    shift => shift.shares,
-    figure,
-  )
-  prove shifts.sum(shift => shift.amount(figure))
-    == shifts.sum(shift => figure.among(shift.owed, 0, shift.owed_already, shift.shares))
-  prove shifts.sum(shift => shift.amount(figure)) == corrected.amount(figure) by { cases figure }
 }
