@@ -8,7 +8,10 @@ import ./bands { Bands, Owed, a_higher_dose_never_earns_less, band_for }
 import ./dates { LateDate, ends_by, late_date }
 import ./dose { Formula, Meter }
 import ./names { AlikeWorkers, alike_workers, are_alike, none_are_alike }
-import ./periods { PeriodLength, PeriodTotal, is_total_by_period, total_by_period }
+import ./periods {
+  PeriodLength, PeriodTotal, divide, is_divided, is_total_by_period, periods_add_up,
+  total_by_period,
+}
 import ./reading_lists {
   are_new_readings_of, are_readings_before_records, new_readings, outdated_readings,
   readings_before_records,
@@ -27,7 +30,7 @@ import ./terms {
 import ./totals { Figure, Total, add_up }
 import ./workers {
   Refusal, RestDayMinutes, Worker, WorkerCorrection, correct_worker,
-  only_remeasured_areas_are_responsible, periods_add_up,
+  only_remeasured_areas_are_responsible,
 }
 
 pub data Agreement {
@@ -235,7 +238,7 @@ pub fn correct_by_period(case: Case, length: PeriodLength) -> Correction
 
   claim if succeeds {
     every i, entry in case.workers.entry_list() {
-      result.workers[i].is_divided(length, entry.value, case.agreement.rest_day_minutes)
+      is_divided(result.workers[i], length, entry.value, case.agreement.rest_day_minutes)
     }
   }
 
@@ -255,10 +258,10 @@ pub fn correct_by_period(case: Case, length: PeriodLength) -> Correction
   for i, edit worker in correction.workers {
     invariant correction.only_adds_periods_to(plain)
     invariant every done in 0..i {
-      correction.workers[done].is_divided(length, entries[done].value, rest_day)
+      is_divided(correction.workers[done], length, entries[done].value, rest_day)
     }
 
-    periods = worker.divide(length, banked[i], rest_day)
+    periods = divide(worker.shifts, length, banked[i], rest_day)
     prove every figure: Figure {
       periods.sum(sum => sum.total().amount(figure)) == worker.total().amount(figure)
     } by {

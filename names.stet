@@ -1,7 +1,10 @@
-// Tells when two names that people typed are likely to be the same one.
+// Finds a worker or a shift that may have been entered twice, by telling when two names that people
+// typed are likely to be the same one.
 pub module
 
+import time { Date }
 import unicode { name_key }
+import ./shifts { Shift }
 
 // True if they differ only in case, in white space at either end, or in whether an accented letter
 // is one character or two.
@@ -40,6 +43,47 @@ pub fn alike_workers(names: [Text]) -> AlikeWorkers? {
     key = name_key(name)
     if seen.get(key) is some(first) { return AlikeWorkers { first, second: name } }
     seen[key] = name
+  }
+
+  none
+}
+
+// True if no two of these could be the same shift. One with no name could be any shift of its day.
+pub spec fn are_distinct(shifts: [Shift]) -> Bool {
+  every i in 0..shifts.size {
+    every j in 0..i {
+      shifts[i].date != shifts[j].date
+        or not (is_no_name(shifts[i].name)
+          or is_no_name(shifts[j].name)
+          or are_alike(shifts[i].name, shifts[j].name))
+    }
+  }
+}
+
+// The date of the first shift that may be an earlier one again.
+pub fn repeated_date(shifts: [Shift]) -> Date? {
+  claim (result is none) == are_distinct(shifts)
+
+  var days = Set<Date>(), seen = Set<(Date, Text)>()
+  for at, shift in shifts {
+    invariant are_distinct(shifts[..at])
+    invariant every earlier in shifts[..at] {
+      days.has(earlier.date) and seen.has((earlier.date, name_key(earlier.name)))
+    }
+
+    invariant every day in days { shifts[..at].any(earlier => earlier.date == day) }
+    invariant every key in seen {
+      shifts[..at].any(earlier => key == (earlier.date, name_key(earlier.name)))
+    }
+
+    name = name_key(shift.name)
+    if days.has(shift.date) {
+      one_is_unnamed = name == "" or seen.has((shift.date, ""))
+      if one_is_unnamed or seen.has((shift.date, name)) { return shift.date }
+    }
+
+    days.add(shift.date)
+    seen.add((shift.date, name))
   }
 
   none

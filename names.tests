@@ -1,6 +1,5 @@
 import ./backpay { Agreement, Case, correct }
 import ./samples { area, reading, shift, three_bands, three_db }
-import ./shifts { Shift }
 import ./workers { Worker }
 
 // Names that mean the same have the same number, and a blank one has 0. The claims rest on the

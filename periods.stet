@@ -1,10 +1,13 @@
-// Divides what's owed into calendar months or years.
+// Divides what's owed into calendar months or years: a worker's from their shifts, and a case's
+// from its workers' periods.
 pub module
 
 import time { Date, Month, Year, YearMonth }
 import ./bands { Owed }
 import ./shares { Share }
+import ./shifts { ShiftCorrection, Site }
 import ./totals { Figure, Total, add_up }
+import ./workers { RestDayMinutes, Worker, WorkerCorrection }
 
 pub type PeriodLength = month | year
 
@@ -57,31 +60,55 @@ pub fn PeriodTotal.total(self) -> Total {
   Total { owed: @owed, new_rest_days: @new_rest_days, owed_already: @owed_already, shares: @shares }
 }
 
-pub spec fn Period.is_before(self, other: Period) -> Bool {
-  @year < other.year or (@year == other.year and (@month else 0) < (other.month else 0))
+// The periods in which one worker's shifts are owed something, from the earliest.
+pub fn divide(
+  shifts: [ShiftCorrection],
+  length: PeriodLength,
+  rest_banked: Size,
+  rest_day: RestDayMinutes,
+) -> List<PeriodTotal> {
+  proved require every shift in shifts { shift.has_no_part_of_nothing() }
+
+  claim are_periods_of(result, shifts, length)
+  claim count_days_in_order(result, rest_banked, rest_day)
+  claim every figure: Figure {
+    figure is :rest_days
+      or result.sum(sum => sum.total().amount(figure))
+        == shifts.sum(shift => shift.total().amount(figure))
+  }
+
+  parts = shifts.filter_map(shift => part_for(shift, length))
+  prove every period: Period {
+    every figure: Figure {
+      amount_in(parts, period, figure) == amount_for(shifts, length, period, figure)
+    }
+  }
+
+  var periods = total_by_period(parts)
+  count_rest_days(edit periods, rest_banked, rest_day)
+  periods
 }
 
-// From the earliest, and with none twice.
-pub spec fn are_in_order(totals: [PeriodTotal]) -> Bool {
-  every i in 0..totals.size {
-    every j in 0..i { totals[j].period.is_before(totals[i].period) }
+fn count_rest_days(edit periods: List<PeriodTotal>, rest_banked: Size, rest_day: RestDayMinutes) {
+  claim count_days_in_order(periods, rest_banked, rest_day)
+  claim periods.size == (old periods).size and every i, sum in periods {
+    sum == PeriodTotal { ..(old periods)[i], new_rest_days: sum.new_rest_days }
+  }
+
+  var rest: Int = rest_banked
+  for at, edit period in periods {
+    invariant rest == rest_banked + periods[..at].sum(sum => sum.owed.rest_minutes)
+    invariant count_days_in_order(periods[..at], rest_banked, rest_day)
+
+    period.new_rest_days = (rest + period.owed.rest_minutes) / rest_day - rest / rest_day
+    rest += period.owed.rest_minutes
   }
 }
 
-// True if `totals` gives each period just what it has in `parts`, and names no other period.
-pub spec fn is_total_by_period(totals: [PeriodTotal], parts: [PeriodTotal]) -> Bool {
-  are_in_order(totals)
-    and (every part in parts { totals.any(sum => sum.period == part.period) })
-    and (every sum in totals { parts.any(part => part.period == sum.period) })
-    and every sum in totals {
-      every figure: Figure {
-        sum.total().amount(figure) == amount_in(parts, sum.period, figure)
-      }
-    }
-}
-
-pub spec fn amount_in(parts: [PeriodTotal], period: Period, figure: Figure) -> Int {
-  parts.sum(part => if part.period == period { part.total().amount(figure) } else { 0 })
+// Rest days can't be counted until the periods are in order, so a shift's part has none.
+fn part_for(shift: ShiftCorrection, length: PeriodLength) -> PeriodTotal? {
+  if shift.owed == Owed {} { return none }
+  PeriodTotal.new(length.period_of(shift.date), shift.total())
 }
 
 // One total for each period, from the earliest.
@@ -119,4 +146,121 @@ fn total_for(period: Period, parts: [PeriodTotal]) -> PeriodTotal {
   }
 
   PeriodTotal.new(period, add_up(parts, part => part.total()))
+}
+
+pub spec fn Period.is_before(self, other: Period) -> Bool {
+  @year < other.year or (@year == other.year and (@month else 0) < (other.month else 0))
+}
+
+// From the earliest, and with none twice.
+pub spec fn are_in_order(totals: [PeriodTotal]) -> Bool {
+  every i in 0..totals.size {
+    every j in 0..i { totals[j].period.is_before(totals[i].period) }
+  }
+}
+
+// True if `totals` gives each period just what it has in `parts`, and names no other period.
+pub spec fn is_total_by_period(totals: [PeriodTotal], parts: [PeriodTotal]) -> Bool {
+  are_in_order(totals)
+    and (every part in parts { totals.any(sum => sum.period == part.period) })
+    and (every sum in totals { parts.any(part => part.period == sum.period) })
+    and every sum in totals {
+      every figure: Figure {
+        sum.total().amount(figure) == amount_in(parts, sum.period, figure)
+      }
+    }
+}
+
+pub spec fn amount_in(parts: [PeriodTotal], period: Period, figure: Figure) -> Int {
+  parts.sum(part => if part.period == period { part.total().amount(figure) } else { 0 })
+}
+
+// Just the periods in which a shift is owed something are listed, each with the sum of its shifts.
+pub spec fn are_periods_of(
+  periods: [PeriodTotal],
+  shifts: [ShiftCorrection],
+  length: PeriodLength,
+) -> Bool {
+  are_in_order(periods)
+    and (every shift in shifts {
+      shift.owed == Owed {} or periods.any(sum => sum.period == length.period_of(shift.date))
+    })
+    and (every sum in periods {
+      shifts.any(shift => shift.owed != Owed {} and sum.period == length.period_of(shift.date))
+    })
+    and every sum in periods {
+      every figure: Figure {
+        figure is :rest_days
+          or sum.total().amount(figure) == amount_for(shifts, length, sum.period, figure)
+      }
+    }
+}
+
+spec fn amount_for(
+  shifts: [ShiftCorrection],
+  length: PeriodLength,
+  period: Period,
+  figure: Figure,
+) -> Int {
+  shifts.sum(shift => if length.period_of(shift.date) == period {
+    shift.total().amount(figure)
+  } else {
+    0
+  })
+}
+
+// By the end of each period, the new days are those that the new minutes so far have completed.
+pub spec fn count_days_in_order(
+  periods: [PeriodTotal],
+  rest_banked: Size,
+  rest_day: RestDayMinutes,
+) -> Bool {
+  every end in 0..=periods.size {
+    rest_banked / rest_day + periods[..end].sum(sum => sum.new_rest_days)
+      == (rest_banked + periods[..end].sum(sum => sum.owed.rest_minutes)) / rest_day
+  }
+}
+
+// All that holds of a worker's periods. The last part is rule 10.
+pub spec fn is_divided(
+  corrected: WorkerCorrection,
+  length: PeriodLength,
+  worker: Worker,
+  rest_day: RestDayMinutes,
+) -> Bool {
+  corrected.periods is some(periods)
+    and are_periods_of(periods, corrected.shifts, length)
+    and count_days_in_order(periods, worker.rest_banked, rest_day)
+    and every figure: Figure {
+      periods.sum(sum => sum.total().amount(figure)) == corrected.total().amount(figure)
+    }
+}
+
+// Rule 10 for one worker: periods that have all of the shifts and all of the rest days add up.
+pub proof fn periods_add_up(
+  corrected: WorkerCorrection,
+  worker: Worker,
+  site: Site,
+  rest_day: RestDayMinutes,
+  periods: [PeriodTotal],
+  figure: Figure,
+) {
+  require corrected.corrects(worker, site, rest_day)
+  require count_days_in_order(periods, worker.rest_banked, rest_day)
+  require every other: Figure {
+    other is :rest_days
+      or periods.sum(sum => sum.total().amount(other))
+        == corrected.shifts.sum(shift => shift.total().amount(other))
+  }
+
+  claim periods.sum(sum => sum.total().amount(figure)) == corrected.total().amount(figure)
+
+  shifts = corrected.shifts
+  if figure is :rest_days {
+    prove periods.sum(sum => sum.total().amount(:rest_minutes))
+      == shifts.sum(shift => shift.total().amount(:rest_minutes))
+    prove periods.sum(sum => sum.owed.rest_minutes) == corrected.owed.rest_minutes
+    prove periods[..periods.size] == periods
+    prove periods.sum(sum => sum.new_rest_days) == corrected.new_rest_days
+  }
 }
