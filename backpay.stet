@@ -2,6 +2,8 @@
 // Case, and pass it to `correct` or `correct_by_period`. It reads and writes nothing.
 pub module
 
+part claims, laws, proofs/backpay
+
 import json { Json }
 import time { Date }
 import ./bands { Bands, Owed, a_higher_dose_never_earns_less, band_for }
@@ -282,23 +284,6 @@ pub fn correct_by_period(case: Case, length: PeriodLength) -> Correction
   correction
 }
 
-pub spec fn Correction.only_adds_periods_to(self, plain: Correction) -> Bool {
-  self == Correction { ..plain, periods: @periods, workers: @workers }
-    and @workers.size == plain.workers.size
-    and every i, worker in @workers {
-      worker == WorkerCorrection { ..plain.workers[i], periods: worker.periods }
-    }
-}
-
-// Each of the case's periods is the sum of the workers' own. The last part is rule 10.
-pub spec fn Correction.totals_its_workers_periods(self) -> Bool {
-  @periods is some(periods)
-    and is_total_by_period(periods, @workers.flat_map(worker => worker.periods else []))
-    and every figure: Figure {
-      periods.sum(sum => sum.total().amount(figure)) == @total().amount(figure)
-    }
-}
-
 // What the case's shifts are judged by.
 pub fn Case.site(self) -> Site {
   claim every day: Date {
@@ -322,49 +307,6 @@ pub fn Case.site(self) -> Site {
   Site { schedule, areas: group_into_surveys(@areas, @days_in_a_survey()) }
 }
 
-// Rule 1: a stay isn't judged by a reading of later machinery, nor by other machinery at all
-// if its own was ever measured.
-pub spec fn Case.keeps_to_the_machinery(self, stay: Stay, day: Date) -> Bool {
-  @areas.get(stay.area) is some(area)
-    and area.is_unchanged(day, stay.reading.date)
-    and (if stay.recorded is some(recorded) { area.is_unchanged(day, recorded.date) })
-    and every reading in area.new + area.recorded {
-      if area.is_of_machinery(reading, day) {
-        area.is_of_machinery(stay.reading, day) and not stay.is_outdated
-      }
-    }
-}
-
-// A stay has the day's reading, or the loudest of that one's survey. Surveys don't come into its
-// recorded reading, nor into either if they last a day.
-pub spec fn Case.gives_the_readings_of(self, stay: Stay, day: Date) -> Bool {
-  @areas.get(stay.area) is some(area)
-    and @site().areas.get(stay.area) is some(surveyed)
-    and area.reading_on(day) is some(reading)
-    and surveyed.stands_in(stay.reading, reading)
-    and stay.recorded == area.recorded_on(day)
-    and (if (@survey_days else 1) == 1 { stay.reading == reading })
-    and every next in area.new {
-      if area.reaches_back(next, day) { reading == next }
-    }
-}
-
-// Rule 5: a worker and a date, with a name that's alike, pick out just one shift in all the
-// result.
-pub spec fn has_no_shift_twice(workers: [WorkerCorrection]) -> Bool {
-  every a, one in workers {
-    every b, other in workers {
-      if are_alike(one.name, other.name) {
-        a == b and every i, first in one.shifts {
-          every j, second in other.shifts {
-            if first.date == second.date and are_alike(first.name, second.name) { i == j }
-          }
-        }
-      }
-    }
-  }
-}
-
 fn correct_workers(
   site: Site,
   rest_day: RestDayMinutes,
@@ -384,138 +326,4 @@ fn correct_workers(
   }
 
   workers.entry_list().map(entry => correct_worker(site, rest_day, entry.key, entry.value))
-}
-
-// Rule 8: a case that's accepted gets the same answer without its `as_of`.
-pub proof fn as_of_changes_no_answer(case: Case) {
-  claim if correct(case) returns dated {
-    correct(Case { ..case, as_of: none }) returns undated and undated == dated
-  }
-}
-
-// Where a shift is in a case, and so in its correction too.
-pub spec data Position { worker: Size, shift: Size }
-
-pub spec fn Case.shift_at(self, position: Position) -> Shift? {
-  (try @workers.entry_list().get(position.worker)).value.shifts.get(position.shift)
-}
-
-// Rule 2, for what's returned: more time in a louder area never lowers a shift's dose, nor what it
-// earns. The two shifts may be in one case, or in two that differ only in their workers.
-pub proof fn more_time_in_a_louder_area(
-  first: Case,
-  second: Case,
-  at: Position,
-  other: Position,
-  move: Move,
-) {
-  require first.agreement == second.agreement, identical(first.areas, second.areas)
-  require first.survey_days == second.survey_days
-  require first.shift_at(at) is some(before)
-    and second.shift_at(other) is some(after)
-    and after.is_after(move, before)
-    and first.site().is_toward_noise(move, before.date)
-
-  claim if correct(first) returns one and correct(second) returns two {
-    was = one.workers[at.worker].shifts[at.shift]
-    now = two.workers[other.worker].shifts[other.shift]
-    was.dose <= now.dose
-      and was.band.allowance <= now.band.allowance
-      and was.band.rest_minutes <= now.band.rest_minutes
-  }
-
-  before = first.shift_at(at) else return
-  after = second.shift_at(other) else return
-  if correct(first) returns one and correct(second) returns two {
-    was = one.workers[at.worker].shifts[at.shift]
-    now = two.workers[other.worker].shifts[other.shift]
-    a_louder_shift_has_no_less_dose(first.site(), before, after, move, was, now)
-    a_higher_dose_never_earns_less(first.agreement.bands_on(before.date), was.dose, now.dose)
-  }
-}
-
-// Rule 9: a shift gets just what it would in a case that had only the terms in force on its date.
-// That case may have any other shifts, or none.
-pub proof fn a_shift_gets_the_terms_of_its_day(
-  case: Case,
-  unrevised: Case,
-  at: Position,
-  other: Position,
-) {
-  require unrevised.agreement.revisions.is_empty(), identical(case.areas, unrevised.areas)
-  require case.survey_days == unrevised.survey_days
-  require case.shift_at(at) is some(shift)
-    and unrevised.shift_at(other) is some(same)
-    and identical(shift, same)
-    and unrevised.agreement.formula == case.agreement.formula_on(shift.date)
-    and unrevised.agreement.bands == case.agreement.bands_on(shift.date)
-
-  claim if correct(case) returns one and correct(unrevised) returns two {
-    one.workers[at.worker].shifts[at.shift] == two.workers[other.worker].shifts[other.shift]
-  }
-
-  shift = case.shift_at(at) else return
-  if correct(case) returns one and correct(unrevised) returns two {
-    prove unrevised.agreement.formula_on(shift.date) == unrevised.agreement.formula
-    prove unrevised.agreement.bands_on(shift.date) == unrevised.agreement.bands
-    prove case.site().schedule.on(shift.date) == unrevised.site().schedule.on(shift.date)
-    prove one.workers[at.worker].shifts[at.shift] == case.site().correct_shift(shift)
-    prove two.workers[other.worker].shifts[other.shift] == unrevised.site().correct_shift(shift)
-    only_its_days_terms_matter(case.site(), unrevised.site(), shift)
-  }
-}
-
-// Rule 11: no shift gets a lower dose, or less pay or rest, with `survey_days` than without it.
-pub proof fn surveys_never_lower_a_shift(case: Case, at: Position) {
-  require case.shift_at(at) is not none
-
-  spec ungrouped = Case { ..case, survey_days: none }
-  claim if correct(ungrouped) returns one and correct(case) returns two {
-    two.workers[at.worker].shifts[at.shift].is_no_worse_than(
-      one.workers[at.worker].shifts[at.shift]
-    )
-  }
-
-  shift = case.shift_at(at) else return
-  if correct(ungrouped) returns one and correct(case) returns two {
-    was = one.workers[at.worker].shifts[at.shift]
-    now = two.workers[at.worker].shifts[at.shift]
-    prove ungrouped.site().schedule.on(shift.date) == case.site().schedule.on(shift.date)
-    grouping_never_lowers_a_shift(ungrouped.site(), case.site(), shift, was, now)
-  }
-}
-
-// A `survey_days` of 1 is the same as none.
-pub proof fn one_day_surveys_change_no_answer(case: Case) {
-  claim if correct(Case { ..case, survey_days: none }) returns plain
-      and correct(Case { ..case, survey_days: 1 }) returns one_day {
-    one_day == plain
-  }
-}
-
-proof fn a_stay_has_the_cases_readings(case: Case, stay: Stay, day: Date) {
-  require case.site().has_readings_of(stay, day)
-
-  claim case.keeps_to_the_machinery(stay, day)
-  claim case.gives_the_readings_of(stay, day)
-}
-
-proof fn distinct_shifts_are_listed_once(given: Map<Text, Worker>, workers: [WorkerCorrection]) {
-  require none_are_alike(given.keys()), workers.size == given.size
-  require every i, entry in given.entry_list() {
-    workers[i].name == entry.key and workers[i].settles(entry.value)
-  }
-
-  claim has_no_shift_twice(workers)
-}
-
-proof fn workers_periods_add_up(workers: [WorkerCorrection], figure: Figure) {
-  require every worker in workers {
-    (worker.periods else []).sum(sum => sum.total().amount(figure)) == worker.total().amount(figure)
-  }
-
-  claim workers.flat_map(worker => worker.periods else []).sum(part => part.total().amount(figure))
-    == workers.sum(worker => worker.total().amount(figure))
-
-  if workers.size > 0 { workers_periods_add_up(workers[..workers.size - 1], figure) }
 }

@@ -6,6 +6,8 @@
 // eight-hour criterion must come to 100.00%, and not a rounding error less.
 pub module
 
+part proofs/dose
+
 import ./readings { Level }
 
 pub type Dose = Decimal(2) where it >= 0  // In percent.
@@ -175,28 +177,4 @@ pub proof fn longer_or_louder(meter: Meter, before: [Exposure], after: [Exposure
   claim meter.dose(before) <= meter.dose(after)
 
   energy_rises(meter, before, after)
-}
-
-proof fn energy_rises(meter: Meter, before: [Exposure], after: [Exposure]) {
-  require before.size <= after.size
-  require every i in 0..before.size {
-    before[i].level <= after[i].level and before[i].minutes <= after[i].minutes
-  }
-
-  claim 0 <= meter.exact_energy(before) <= meter.exact_energy(after)
-
-  if after.size == 0 { return }
-  last = after.size - 1
-  if before.size == after.size {
-    louder_weighs_more(meter, before[last].level, after[last].level)
-    energy_rises(meter, before[..last], after[..last])
-  } else {
-    energy_rises(meter, before, after[..last])
-  }
-}
-
-proof fn louder_weighs_more(meter: Meter, quiet: Level, loud: Level) {
-  require quiet <= loud
-
-  claim 0 <= meter.exact_weight(quiet) <= meter.exact_weight(loud)
 }

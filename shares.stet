@@ -1,6 +1,8 @@
 // Shares out what's owed among the areas that are responsible for it.
 pub module
 
+part proofs/shares
+
 import ./bands { Owed }
 import ./dose { Dose }
 
@@ -133,21 +135,4 @@ pub spec fn pay_for(shares: [Share], area: Str) -> Int {
 
 pub spec fn rest_for(shares: [Share], area: Str) -> Int {
   shares.sum(share => if share.area == area { share.owed.rest_minutes } else { 0 })
-}
-
-proof fn only_share_for(shares: [Share], area: Str) {
-  require has_each_area_once(shares)
-
-  claim every share in shares {
-    if share.area == area {
-      pay_for(shares, area) == share.owed.pay.units
-        and rest_for(shares, area) == share.owed.rest_minutes
-    }
-  }
-
-  claim if shares.all(share => share.area != area) {
-    pay_for(shares, area) == 0 and rest_for(shares, area) == 0
-  }
-
-  if shares.size > 0 { only_share_for(shares[..shares.size - 1], area) }
 }
