@@ -21,8 +21,8 @@ import ./reading_lists {
 import ./readings { Area }
 import ./shares { Share }
 import ./shifts {
-  Move, Shift, Site, Stay, a_louder_shift_has_no_less_dose, grouping_never_lowers_a_shift,
-  only_its_days_terms_matter,
+  Move, Shift, ShiftCorrection, Site, Stay, a_louder_shift_has_no_less_dose,
+  grouping_never_lowers_a_shift, only_its_days_terms_matter,
 }
 import ./surveys { SurveyDays, group_into_surveys }
 import ./terms {
@@ -79,27 +79,11 @@ pub fn Correction.total(self) -> Total {
 }
 
 // Fails for a date after `as_of`, or else for two workers with alike names, or else for the first
-// shift that can't be corrected.
+// worker who has a shift that can't be corrected. It names their repeated shift if they have one,
+// and otherwise the first such shift that they list.
 pub fn correct(case: Case) -> Correction fails LateDate | AlikeWorkers | Refusal {
-  spec is_in_time = if case.as_of is some(as_of) {
-    ends_by(as_of, case.agreement.revisions, case.areas, case.workers)
-  }
-
-  claim succeeds
-    == (is_in_time
-      and none_are_alike(case.workers.keys())
-      and every _, worker in case.workers { worker.can_be_corrected(case.site()) })
-
-  claim if succeeds { has_no_shift_twice(result.workers) }
-
-  // Each worker's own shifts are corrected, by the case's areas and its agreement.
-  claim if succeeds {
-    result.workers.size == case.workers.size and every i, entry in case.workers.entry_list() {
-      result.workers[i].name == entry.key
-        and result.workers[i].corrects(entry.value, case.site(), case.agreement.rest_day_minutes)
-    }
-  }
-
+  claim succeeds == case.can_be_corrected()
+  claim if succeeds { case.is_corrected_by(result.workers, case.site()) }
   claim if succeeds {
     every i, entry in case.workers.entry_list() {
       every j, shift in entry.value.shifts {
@@ -108,69 +92,10 @@ pub fn correct(case: Case) -> Correction fails LateDate | AlikeWorkers | Refusal
     }
   }
 
-  // Rule 7, for what's returned.
-  claim if succeeds {
-    every i, entry in case.workers.entry_list() {
-      every j, shift in entry.value.shifts {
-        if shift.has_no_time() { result.workers[i].shifts[j].owed == Owed {} }
-      }
-    }
-  }
-
-  claim if succeeds {
-    result.total().is_sum_of(result.workers.map(worker => worker.total()))
-  }
-
-  claim if succeeds { result.total().is_accounted_for() }
-
-  // Rule 1, for what's returned.
-  claim if succeeds {
-    every worker in result.workers {
-      every shift in worker.shifts {
-        every stay in shift.stays { case.keeps_to_the_machinery(stay, shift.date) }
-      }
-    }
-  }
-
-  // Wherever the next new reading reaches, its survey's loudest is the one used.
-  claim if succeeds {
-    every worker in result.workers {
-      every shift in worker.shifts {
-        every stay in shift.stays { case.gives_the_readings_of(stay, shift.date) }
-      }
-    }
-  }
-
-  // Each new reading is listed, with just the days that it reaches back to, or as replaced.
-  claim if succeeds { are_new_readings_of(result.new_readings, case.site().areas) }
-
-  // Rule 3, for what's returned: each shift has the band for its dose, of those then in force.
-  claim if succeeds {
-    every worker in result.workers {
-      every shift in worker.shifts {
-        shift.band == band_for(case.agreement.bands_on(shift.date), shift.dose)
-      }
-    }
-  }
-
-  // Rule 6, for what's returned: it takes a new reading to make an area responsible.
-  claim if succeeds {
-    every share in result.shares {
-      case.areas.get(share.area) is some(area) and area.new.size > 0
-    }
-  }
-
-  claim if succeeds {
-    are_ends_of_rest(result.revisions_ending_rest, case.agreement.bands, case.agreement.revisions)
-  }
-
-  claim if succeeds {
-    rest_only_stops_on(result.revisions_ending_rest, case.agreement.bands, case.agreement.revisions)
-  }
-
-  claim if succeeds {
-    are_readings_before_records(result.readings_before_records, case.areas)
-  }
+  claim if succeeds { case.has_its_rules_kept_by(result.workers) }
+  claim if succeeds { result.totals_its_workers() }
+  claim if succeeds { case.has_new_readings_for(result.shares) }
+  claim if succeeds { result.lists_the_readings_and_revisions_of(case) }
 
   // This comes first, since a mistyped date can also leave some shift without a level.
   if case.as_of is some(as_of)
@@ -182,41 +107,8 @@ pub fn correct(case: Case) -> Correction fails LateDate | AlikeWorkers | Refusal
 
   site = case.site()
   workers = correct_workers(site, case.agreement.rest_day_minutes, case.workers)
+  proof corrected_workers_keep_the_rules(case, site, workers)
 
-  prove every i, worker in workers {
-    every share in worker.shares { site.has_new_reading(share.area) }
-  } by {
-    only_remeasured_areas_are_responsible(
-      worker,
-      case.workers.entry_list()[i].value,
-      site,
-      case.agreement.rest_day_minutes,
-    )
-  }
-
-  prove every share in workers.flat_map(worker => worker.shares) {
-    site.has_new_reading(share.area)
-  }
-
-  // Each stay's readings are its own area's for the day, which the claims on readings rest on.
-  prove every worker in workers {
-    every shift in worker.shifts {
-      every stay in shift.stays { site.has_readings_of(stay, shift.date) }
-    }
-  }
-
-  prove every worker in workers {
-    every shift in worker.shifts {
-      every stay in shift.stays {
-        case.keeps_to_the_machinery(stay, shift.date)
-          and case.gives_the_readings_of(stay, shift.date)
-      }
-    }
-  } by {
-    a_stay_has_the_cases_readings(case, stay, shift.date)
-  }
-
-  proof distinct_shifts_are_listed_once(case.workers, workers)
   Total { owed, new_rest_days, owed_already, shares } = add_up(workers, worker => worker.total())
   Correction {
     owed,
@@ -307,6 +199,8 @@ pub fn Case.site(self) -> Site {
   Site { schedule, areas: group_into_surveys(@areas, @days_in_a_survey()) }
 }
 
+// This is apart from `correct` for the prover's sake. With the loop there, it couldn't show within
+// its limit when all of `correct` succeeds.
 fn correct_workers(
   site: Site,
   rest_day: RestDayMinutes,

@@ -1,6 +1,46 @@
 // Spells out what `correct` and `correct_by_period` claim.
 part of backpay
 
+pub spec fn Case.can_be_corrected(self) -> Bool {
+  (if @as_of is some(as_of) { ends_by(as_of, @agreement.revisions, @areas, @workers) })
+    and none_are_alike(@workers.keys())
+    and every _, worker in @workers { worker.can_be_corrected(@site()) }
+}
+
+// Each worker's own shifts are corrected. The claim passes in the case's `site`, since a proof
+// supposes that a claim's own calls return, but not those inside a spec function.
+pub spec fn Case.is_corrected_by(self, workers: [WorkerCorrection], site: Site) -> Bool {
+  workers.size == @workers.size and every i, entry in @workers.entry_list() {
+    workers[i].name == entry.key
+      and workers[i].corrects(entry.value, site, @agreement.rest_day_minutes)
+  }
+}
+
+// The rules about shifts, said of what's returned and in the case's own terms.
+pub spec fn Case.has_its_rules_kept_by(self, workers: [WorkerCorrection]) -> Bool {
+  has_no_shift_twice(workers) and @owes_nothing_for_days_off(workers) and every worker in workers {
+    every shift in worker.shifts {
+      @gives_the_band_of(shift) and every stay in shift.stays {
+        @keeps_to_the_machinery(stay, shift.date) and @gives_the_readings_of(stay, shift.date)
+      }
+    }
+  }
+}
+
+// Rule 7.
+pub spec fn Case.owes_nothing_for_days_off(self, workers: [WorkerCorrection]) -> Bool {
+  every i, entry in @workers.entry_list() {
+    every j, shift in entry.value.shifts {
+      if shift.has_no_time() { workers[i].shifts[j].owed == Owed {} }
+    }
+  }
+}
+
+// Rule 3: a shift has the band for its dose, of those then in force.
+pub spec fn Case.gives_the_band_of(self, shift: ShiftCorrection) -> Bool {
+  shift.band == band_for(@agreement.bands_on(shift.date), shift.dose)
+}
+
 // Rule 1: a stay isn't judged by a reading of later machinery, nor by other machinery at all
 // if its own was ever measured.
 pub spec fn Case.keeps_to_the_machinery(self, stay: Stay, day: Date) -> Bool {
@@ -42,6 +82,24 @@ pub spec fn has_no_shift_twice(workers: [WorkerCorrection]) -> Bool {
       }
     }
   }
+}
+
+pub spec fn Correction.totals_its_workers(self) -> Bool {
+  @total().is_sum_of(@workers.map(worker => worker.total())) and @total().is_accounted_for()
+}
+
+// Rule 6: it takes a new reading to make an area responsible.
+pub spec fn Case.has_new_readings_for(self, shares: [Share]) -> Bool {
+  every share in shares { @areas.get(share.area) is some(area) and area.new.size > 0 }
+}
+
+// Each new reading is listed, with just the days that it reaches back to, or as replaced. Two of
+// the warnings list just what they should, and the one about outdated readings is only tested.
+pub spec fn Correction.lists_the_readings_and_revisions_of(self, case: Case) -> Bool {
+  are_new_readings_of(@new_readings, case.site().areas)
+    and are_ends_of_rest(@revisions_ending_rest, case.agreement.bands, case.agreement.revisions)
+    and rest_only_stops_on(@revisions_ending_rest, case.agreement.bands, case.agreement.revisions)
+    and are_readings_before_records(@readings_before_records, case.areas)
 }
 
 pub spec fn Correction.only_adds_periods_to(self, plain: Correction) -> Bool {
