@@ -106,7 +106,10 @@ pub fn correct(case: Case) -> Correction fails LateDate | AlikeWorkers | Refusal
   if alike_workers(case.workers.keys()) is some(alike) { fail alike }
 
   site = case.site()
-  workers = correct_workers(site, case.agreement.rest_day_minutes, case.workers)
+  rest_day = case.agreement.rest_day_minutes
+  workers = case.workers.entry_list()
+    .map(entry => { correct_worker(site, rest_day, entry.key, entry.value) })
+
   proof corrected_workers_keep_the_rules(case, site, workers)
 
   Total { owed, new_rest_days, owed_already, shares } = add_up(workers, worker => worker.total())
@@ -197,27 +200,4 @@ pub fn Case.site(self) -> Site {
 
   schedule = Schedule.new(@agreement.formula, @agreement.bands, @agreement.revisions)
   Site { schedule, areas: group_into_surveys(@areas, @days_in_a_survey()) }
-}
-
-// This is apart from `correct` for the prover's sake. With the loop there, it couldn't show within
-// its limit when all of `correct` succeeds.
-fn correct_workers(
-  site: Site,
-  rest_day: RestDayMinutes,
-  workers: Map<Text, Worker>,
-) -> List<WorkerCorrection> {
-  claim succeeds == every _, worker in workers { worker.can_be_corrected(site) }
-  claim if succeeds {
-    result.size == workers.size and every i, entry in workers.entry_list() {
-      result[i].name == entry.key and result[i].corrects(entry.value, site, rest_day)
-    }
-  }
-
-  claim if succeeds {
-    every i, entry in workers.entry_list() {
-      every j, shift in entry.value.shifts { result[i].shifts[j] == site.correct_shift(shift) }
-    }
-  }
-
-  workers.entry_list().map(entry => correct_worker(site, rest_day, entry.key, entry.value))
 }
