@@ -107,8 +107,8 @@ pub fn correct(case: Case) -> Correction fails LateDate | AlikeWorkers | Refusal
 
   site = case.site()
   rest_day = case.agreement.rest_day_minutes
-  workers = case.workers.entry_list()
-    .map(entry => { correct_worker(site, rest_day, entry.key, entry.value) })
+  workers =
+    case.workers.entry_list().map(entry => correct_worker(site, rest_day, entry.key, entry.value))
 
   proof corrected_workers_keep_the_rules(case, site, workers)
 
@@ -181,10 +181,6 @@ pub fn correct_by_period(case: Case, length: PeriodLength) -> Correction
 
 // What the case's shifts are judged by.
 pub fn Case.site(self) -> Site {
-  claim every day: Date {
-    result.schedule.on(day).meter.formula == @agreement.formula_on(day)
-  }
-
   claim every day: Date { result.schedule.on(day).bands == @agreement.bands_on(day) }
   claim every day: Date {
     result.schedule.on(day).meter == Meter.new(@agreement.formula_on(day))

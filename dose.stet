@@ -139,35 +139,8 @@ pub proof fn time_counts_from_the_threshold(meter: Meter, level: Level, minutes:
   claim (meter.energy(level, minutes) == 0) == (minutes == 0 or level < meter.formula.threshold)
 }
 
-// Rule 2: moving minutes from one area to a louder one never lowers the dose.
-pub proof fn moving_to_a_louder_area(
-  meter: Meter,
-  before: [Exposure],
-  after: [Exposure],
-  quiet: Size,
-  loud: Size,
-  moved: Minutes,
-) {
-  require quiet < before.size, loud < before.size, quiet != loud, after.size == before.size
-  require before[quiet].level <= before[loud].level
-  require every i in 0..before.size {
-    after[i].level == before[i].level
-      and after[i].minutes
-        == before[i].minutes + (if i == loud { moved } else if i == quiet { -moved } else { 0 })
-  }
-
-  claim meter.dose(before) <= meter.dose(after)
-
-  // Make the move in two halves: the minutes leave one area, and then arrive in the other.
-  between = before.with_item_at(quiet, after[quiet])
-  prove after == between.with_item_at(loud, after[loud])
-  sum_with(before, quiet, after[quiet], exposure => meter.exact_energy_of(exposure))
-  sum_with(between, loud, after[loud], exposure => meter.exact_energy_of(exposure))
-  louder_weighs_more(meter, before[quiet].level, before[loud].level)
-  prove meter.energy(before[quiet].level, moved) <= meter.energy(before[loud].level, moved)
-}
-
-// Nor does staying longer in any areas, finding them louder, or going on to others.
+// Staying longer in any areas, finding them louder, or going on to others never lowers the dose.
+// Rule 2 is proved of whole cases in laws.stet, but only this covers a level that rises.
 pub proof fn longer_or_louder(meter: Meter, before: [Exposure], after: [Exposure]) {
   require before.size <= after.size
   require every i in 0..before.size {

@@ -15,8 +15,6 @@ type WholeMinutes = Decimal(0)
 
 // Each cause's share is in proportion to the dose that it added, to the cent and the minute.
 pub fn share_out(owed: Owed, causes: [Cause]) -> List<Share> {
-  require owed.pay >= 0, owed.rest_minutes >= 0
-
   // Every caller proves that there's a cause for what's owed, so neither panic can be reached.
   proved require owed.pay >= 0, owed.rest_minutes >= 0
   proved require owed == Owed {} or causes.any(cause => cause.added_dose > 0)

@@ -33,10 +33,6 @@ pub fn Schedule.new(formula: Formula, bands: Bands, revisions: Revisions = []) -
     result.on(day).meter == Meter.new(formula_on(day, formula, revisions))
   }
 
-  claim every day: Date {
-    result.on(day).meter.formula == formula_on(day, formula, revisions)
-  }
-
   claim every day: Date { result.on(day).bands == bands_on(day, bands, revisions) }
 
   var revised = revisions.map(revision => RevisedTerms {
