@@ -21,7 +21,7 @@
   4. The last earlier reading, with a warning that names the area and the dates.
 - Where a new and a recorded reading share a date, the new one applies.
 - A day's recorded level is found by the same four steps, from the recorded readings alone, and brings no warning. An area that has none counts as having added all of its dose.
-- A recorded reading doesn't stop a new one from reaching back, since the old levels are what was found to be wrong. Nor does it end a survey.
+- A new reading reaches back until a machine change or an earlier new reading stops it. With neither, it covers every shift given, however old. A recorded reading doesn't stop it, since the old levels are what was found to be wrong, and doesn't end a survey either.
 - A quieter new reading reaches back too, and can offset a louder area in the same shift.
 - Where a survey's loudest applies in place of another reading, the shift and any warning show the loudest's own date and level.
 - A machine change takes effect at the start of its date. A reading or a shift on that date belongs to the new machinery.

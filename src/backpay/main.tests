@@ -4,6 +4,9 @@ import server/scenarios { CommandResult, run_command }
 import ./tests/cases { example, example_report, example_with_workers, with_areas }
 import ./tests/runs { report_of, with_tool }
 
+const readme: Str = embed "../../README.md"
+const readme_case: Str = embed "../../examples/ann.json"
+
 const empty_report = """
   New readings
   Area  Measured  dB  Reaches back
@@ -51,5 +54,12 @@ test "--shifts adds nothing to --json" with scenarios {
 test "a case with no areas and no workers has a report of empty tables" with scenarios {
   with_tool(() => {
     expect report_of(with_areas(example_with_workers(""), "")) == empty_report + "\n"
+  })
+}
+
+test "the README shows its example's case and report as they are" with scenarios {
+  with_tool(() => {
+    expect readme.contains("```json\n{readme_case}```")
+    expect readme.contains("```text\n{report_of(readme_case, "--shifts")}```")
   })
 }
