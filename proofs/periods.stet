@@ -25,7 +25,6 @@ pub proof fn periods_add_up(
     prove periods.sum(sum => sum.total().amount(:rest_minutes))
       == shifts.sum(shift => shift.total().amount(:rest_minutes))
     prove periods.sum(sum => sum.owed.rest_minutes) == corrected.owed.rest_minutes
-    prove periods[..periods.size] == periods
     prove periods.sum(sum => sum.new_rest_days) == corrected.new_rest_days
   }
 }
