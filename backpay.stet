@@ -74,10 +74,6 @@ pub data Correction is Json {
   workers: List<WorkerCorrection>,
 }
 
-pub fn Correction.total(self) -> Total {
-  Total { owed: @owed, new_rest_days: @new_rest_days, owed_already: @owed_already, shares: @shares }
-}
-
 // Fails for a date after `as_of`, or else for two workers with alike names, or else for the first
 // worker who has a shift that can't be corrected. It names their repeated shift if they have one,
 // and otherwise the first such shift that they list.

@@ -84,6 +84,10 @@ pub spec fn has_no_shift_twice(workers: [WorkerCorrection]) -> Bool {
   }
 }
 
+pub spec fn Correction.total(self) -> Total {
+  Total { owed: @owed, new_rest_days: @new_rest_days, owed_already: @owed_already, shares: @shares }
+}
+
 pub spec fn Correction.totals_its_workers(self) -> Bool {
   @total().is_sum_of(@workers.map(worker => worker.total())) and @total().is_accounted_for()
 }

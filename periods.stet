@@ -59,6 +59,8 @@ pub fn PeriodTotal.new(period: Period, take total: Total) -> PeriodTotal {
 }
 
 pub fn PeriodTotal.total(self) -> Total {
+  claim result.is_made_of(@owed, @new_rest_days, @owed_already, @shares)
+
   Total { owed: @owed, new_rest_days: @new_rest_days, owed_already: @owed_already, shares: @shares }
 }
 

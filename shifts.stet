@@ -50,6 +50,8 @@ pub data ShiftCorrection {
 
 // A shift completes no rest day by itself.
 pub fn ShiftCorrection.total(self) -> Total {
+  claim result.is_made_of(@owed, 0, @owed_already, @shares)
+
   Total { owed: @owed, new_rest_days: 0, owed_already: @owed_already, shares: @shares }
 }
 

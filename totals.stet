@@ -39,6 +39,20 @@ pub fn add_up<T>(items: [T], total_of: fn(T) -> Total) -> Total {
   sum
 }
 
+// The code and the claims both read a record by its `total`, so this ties that to the fields.
+pub spec fn Total.is_made_of(
+  self,
+  owed: Owed,
+  new_rest_days: Int,
+  owed_already: Owed,
+  shares: [Share],
+) -> Bool {
+  @owed == owed
+    and @new_rest_days == new_rest_days
+    and @owed_already == owed_already
+    and @shares == shares
+}
+
 // Each number that a total has. Pay is in cents.
 pub spec type Figure =
   | pay

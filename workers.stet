@@ -31,6 +31,8 @@ pub data WorkerCorrection {
 }
 
 pub fn WorkerCorrection.total(self) -> Total {
+  claim result.is_made_of(@owed, @new_rest_days, @owed_already, @shares)
+
   Total { owed: @owed, new_rest_days: @new_rest_days, owed_already: @owed_already, shares: @shares }
 }
 

@@ -24,6 +24,13 @@ pub proof fn periods_add_up(
   if figure is :rest_days {
     prove periods.sum(sum => sum.total().amount(:rest_minutes))
       == shifts.sum(shift => shift.total().amount(:rest_minutes))
+
+    // These two spare the prover a long search.
+    prove shifts.sum(shift => shift.total().amount(:rest_minutes))
+      == corrected.total_without_rest_days().amount(:rest_minutes)
+    prove periods.sum(sum => sum.total().amount(:rest_minutes))
+      == periods.sum(sum => sum.owed.rest_minutes)
+
     prove periods.sum(sum => sum.owed.rest_minutes) == corrected.owed.rest_minutes
     prove periods.sum(sum => sum.new_rest_days) == corrected.new_rest_days
   }
